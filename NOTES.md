@@ -1,0 +1,14 @@
+# Notes
+
+## Open questions
+- **Does a run of several cables get two labels, or two for each cable?** SPEC.md says both "a label for each end of every patch cable" and "a pair of labels for each run". We give one pair, for the run's outer ends, and list the ports between them.
+- **May a run leave its site?** SPEC.md only speaks of other rooms. We allow it, and read the other site's files too when a run leads there. The run is then in both sites' plans, with the same two labels, so a technician at either site can print it.
+- **What if only one of two sites lists a cable between them?** That site's plan reports it and gives the run no labels. The other site's plan doesn't know of it, unless one of its runs leads to the first site.
+
+## Rules that must always hold
+1. No two labels have the same identifier, and an identifier means the same port whichever site was picked.
+2. The two labels of a run name each other's ends exactly.
+3. No label's text is longer than the label width, and none is cut short to fit.
+4. A port that's in two runs is reported, and gets no label.
+5. A label names the place where the cabling really ends, and never a panel on the way.
+6. No patched port is passed over in silence. It's on a labeled run, or it's listed as unlabeled and a problem says why.
