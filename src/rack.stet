@@ -1,0 +1,91 @@
+// Reads the text of one rack's file.
+
+import ./port { Name, Port, PortNumber }
+
+// A port has room for one cable of each kind, and a run passes through it from one to the other.
+pub type Kind =
+  // A patch cable, which plugs into the front of a port.
+  | patch
+  // Fixed cabling, which is wired to the back of a port.
+  | trunk
+
+// A line of a rack's file. The first is number 1.
+pub data Line { site: Name, rack: Name, number: Int }
+
+pub Line is Shown {
+  fn text(self) -> Text { "{@site}/{@rack}{extension}:{@number}" }
+}
+
+// A cable, as one line lists it. The order of its ends means nothing.
+pub data Cable { kind: Kind, from: Port, to: Port, line: Line }
+
+// `panels` has the number of ports on each panel.
+pub data Rack { site: Name, name: Name, panels: Map<Text, PortNumber>, cables: List<Cable> }
+
+// What's wrong with a line of a rack's file.
+pub type Mistake =
+  | unknown_form
+  | bad_panel_name
+  | bad_port_count
+  | repeated_panel
+  | bad_address(Text)
+  // Neither end of the cable is at the file's own site, so no plan would ever see it.
+  | outside_site
+
+Mistake is Shown {
+  fn text(self) -> Text {
+    match self {
+      :unknown_form => "expected `panel NAME PORTS`, `patch PORT PORT` or `trunk PORT PORT`"
+      :bad_panel_name => "a panel's name can only have ASCII letters, digits, - and _"
+      :bad_port_count => "a panel's number of ports has to be a whole number, from 1 up"
+      :repeated_panel => "this rack already has a panel of that name"
+      :bad_address(word) => "`{word}` isn't a port's address, such as A.7, R2.A.7 or HQ.R2.A.7"
+      :outside_site => "neither end of this cable is at this site"
+    }
+  }
+}
+
+// A line of a rack's file that can't be understood.
+pub data BadLine { line: Line, mistake: Mistake }
+
+pub BadLine is Shown {
+  fn text(self) -> Text { "{@line}: {@mistake}" }
+}
+
+pub const extension = ".rack"
+
+// A bad line isn't skipped, since the cable that it was meant to list could change where a run
+// ends.
+pub fn parse(text: Str, site: Name, name: Name) -> Rack {
+  var rack = Rack { site, name, panels: Map(), cables: [] }
+  for index, content in text.lines() {
+    line = Line { site, rack: name, number: index + 1 }
+    rack.add_line(content, line) catch mistake { fail BadLine { line, mistake } }
+  }
+
+  rack
+}
+
+fn Rack.add_line(edit self, content: Str, line: Line) fails Mistake {
+  (code, _) = content.cut('#')
+  match code.words().list() {
+    [] => {}
+    ["panel", name, count] => @add_panel(name, count)
+    ["patch", from, to] => @cables.push(parse_cable(:patch, from, to, line))
+    ["trunk", from, to] => @cables.push(parse_cable(:trunk, from, to, line))
+    else => fail :unknown_form
+  }
+}
+
+fn Rack.add_panel(edit self, name: Str, count: Str) fails Mistake {
+  if not port.is_name(name) { fail :bad_panel_name }
+  if @panels.has(name) { fail :repeated_panel }
+  @panels[name] = port.parse_number(count) else fail :bad_port_count
+}
+
+fn parse_cable(kind: Kind, first: Str, second: Str, line: Line) -> Cable fails Mistake {
+  from = port.parse(first, line.site, line.rack) else fail :bad_address(first)
+  to = port.parse(second, line.site, line.rack) else fail :bad_address(second)
+  if from.site != line.site and to.site != line.site { fail :outside_site }
+  Cable { kind, from, to, line }
+}

@@ -1,0 +1,59 @@
+fn listed(rack: Rack) -> List<Text> {
+  rack.cables.map(cable => "{cable.line} {cable.kind} {cable.from.id()} {cable.to.id()}")
+}
+
+test "a rack's panels and cables are read, with the line of each cable" {
+  text = """
+    # Comms room
+    panel SW 48
+    patch SW.1 A.01  # A panel can be listed after its cables.
+
+    trunk A.1 R2.B.1
+    trunk LAB.R1.A.2 A.2
+    panel A 24
+    """
+
+  rack = parse(text, "HQ", "R1")
+  expect rack.panels.keys() == ["SW", "A"] and rack.panels.values() == [48, 24]
+  expect listed(rack) == [
+    "HQ/R1.rack:3 patch HQ.R1.SW.1 HQ.R1.A.1",
+    "HQ/R1.rack:5 trunk HQ.R1.A.1 HQ.R2.B.1",
+    "HQ/R1.rack:6 trunk LAB.R1.A.2 HQ.R1.A.2",
+  ]
+}
+
+test "a file from a Windows editor is read" {
+  rack = parse("\u{feff}panel\tA 2\r\n  patch A.1\tA.2\r\n", "HQ", "R1")
+  expect listed(rack) == ["HQ/R1.rack:2 patch HQ.R1.A.1 HQ.R1.A.2"]
+}
+
+expect parse("", "HQ", "R1").cables.is_empty()
+
+fn mistake_in(content: Str) -> Mistake? {
+  _ = parse("panel A 24\n{content}\n", "HQ", "R1") catch e { return e.mistake }
+  none
+}
+
+test mistake_in {
+  "panel B 1"                 => none
+  "patch R2.A.1 R3.A.1"       => none
+  "pach A.1 A.2"              => some(:unknown_form)
+  "patch A.1"                 => some(:unknown_form)
+  "patch A.1 A.2 A.3"         => some(:unknown_form)
+  "panel B.C 24"              => some(:bad_panel_name)
+  "panel B 0"                 => some(:bad_port_count)
+  "panel B many"              => some(:bad_port_count)
+  "panel A 24"                => some(:repeated_panel)
+  "patch A.0 A.2"             => some(:bad_address("A.0"))
+  "trunk A.1 R2/A/2"          => some(:bad_address("R2/A/2"))
+  "trunk LAB.R1.A.1 X.R1.A.1" => some(:outside_site)
+}
+
+test "a bad line is named by its file and number" {
+  _ = parse("panel A 24\n\npanel A 12", "HQ", "R1") catch e {
+    expect "{e}" == "HQ/R1.rack:3: this rack already has a panel of that name"
+    return
+  }
+
+  panic("the file was accepted")
+}
