@@ -2,3 +2,4 @@
 
 import ./src/port
 import ./src/rack
+import ./src/circuit
