@@ -1,5 +1,3 @@
 // Plans the labels for a site's cable runs, from the rack files of a campus.
 
-import ./src/port
-import ./src/rack
-import ./src/circuit
+import ./src/plan

@@ -1,0 +1,57 @@
+import ./port { Name }
+import ./rack
+
+// Makes a rack that has panels A and B, on lines 1 and 2, and then these lines.
+fn rack_at(site: Name, name: Name, lines: Str = "") -> Rack {
+  rack.parse("panel A 24\npanel B 24\n{lines.replace(";", "\n")}", site, name)
+}
+
+fn plan_for(lines: Str, width: Width = 40) -> Plan {
+  Plan([rack_at("HQ", "R1", lines), rack_at("HQ", "R2")], "HQ", width)
+}
+
+fn Plan.texts(self) -> List<Text> { @runs.flat_map(run => [run.first.text, run.last.text]) }
+
+fn Plan.messages(self) -> List<Text> { @problems.map(problem => "{problem}") }
+
+test "a run through another room gets a label at each end" {
+  racks = [
+    rack_at("HQ", "R1", "patch A.1 B.7; trunk B.7 R2.B.7"),
+    rack_at("HQ", "R2", "patch B.7 A.12"),
+  ]
+
+  plan = Plan(racks, "HQ", 40)
+  expect plan.texts() == ["HQ.R1.A.1>HQ.R2.A.12", "HQ.R2.A.12>HQ.R1.A.1"]
+  expect plan.runs[0].first.id == "HQ.R1.A.1" and plan.runs[0].last.id == "HQ.R2.A.12"
+  expect plan.runs[0].ports.map(port => port.id())
+    == ["HQ.R1.A.1", "HQ.R1.B.7", "HQ.R2.B.7", "HQ.R2.A.12"]
+  expect plan.problems.is_empty() and plan.unlabeled.is_empty()
+}
+
+test "a trunk gets no labels until something is patched into it" {
+  expect plan_for("trunk B.1 R2.B.1", width: 1) == Plan {}
+  expect plan_for("trunk B.1 R2.B.1; patch A.1 B.1").texts()
+    == ["HQ.R1.A.1>HQ.R2.B.1", "HQ.R2.B.1>HQ.R1.A.1"]
+}
+
+test "a label may fill the width, and a longer one is reported and not cut" {
+  plan = plan_for("patch A.1 B.1; patch A.2 B.10", width: 19)
+  expect plan.texts() == ["HQ.R1.A.1>HQ.R1.B.1", "HQ.R1.B.1>HQ.R1.A.1"]
+  expect plan.messages() == ["the labels for HQ.R1.A.2 and HQ.R1.B.10 need a width of 20"]
+  expect plan.unlabeled.map(port => port.id()) == ["HQ.R1.A.2", "HQ.R1.B.10"]
+}
+
+test "a port that's patched twice costs both runs their labels, and no others" {
+  plan =
+    plan_for("patch A.1 B.1; trunk B.1 R2.B.1; patch R2.B.1 R2.A.1; patch A.2 B.1; patch A.3 B.3")
+  expect plan.texts() == ["HQ.R1.A.3>HQ.R1.B.3", "HQ.R1.B.3>HQ.R1.A.3"]
+  expect plan.messages() == ["HQ.R1.B.1 has more than one patch cable: HQ/R1.rack:3, HQ/R1.rack:6"]
+  expect plan.unlabeled.map(port => port.id())
+    == ["HQ.R1.A.1", "HQ.R1.A.2", "HQ.R1.B.1", "HQ.R2.A.1", "HQ.R2.B.1"]
+}
+
+test "a loop is reported" {
+  plan = plan_for("patch A.1 R2.A.1; trunk A.1 R2.A.1")
+  expect plan.runs.is_empty()
+  expect plan.messages() == ["a run loops back on itself: HQ.R1.A.1, HQ.R2.A.1"]
+}
