@@ -3,7 +3,7 @@
 import ./circuit { Circuit }
 import ./label { Label, Width }
 import ./port { Port }
-import ./problem { Problem }
+import ./problem { Inventory, Problem }
 import ./rack { Rack }
 
 // A run of cables, with a label for each of its two ends.
@@ -23,13 +23,17 @@ pub data Plan {
 }
 
 pub fn Plan.new(racks: [Rack], site: Str, width: Width) -> Plan {
+  inventory = Inventory(racks)
   var plan = Plan {}
-  for each in circuit.trace(racks.flat_map(rack => rack.cables), site) { plan.add(each, width) }
+  for each in circuit.trace(racks.flat_map(rack => rack.cables), site) {
+    plan.add(each, inventory, width)
+  }
+
   plan
 }
 
-fn Plan.add(edit self, circuit: Circuit, width: Width) {
-  problems = problem.find(circuit)
+fn Plan.add(edit self, circuit: Circuit, inventory: Inventory, width: Width) {
+  problems = problem.find(circuit, inventory)
   if not problems.is_empty() { return @refuse(circuit, problems) }
 
   // Fixed cabling that nothing is patched into is spare, and has no cable to put a label on.

@@ -55,3 +55,23 @@ test "a loop is reported" {
   expect plan.runs.is_empty()
   expect plan.messages() == ["a run loops back on itself: HQ.R1.A.1, HQ.R2.A.1"]
 }
+
+test "a reference to a rack that has no file is reported, even on a spare trunk" {
+  plan = plan_for("patch A.1 B.1; trunk B.1 R9.B.1; trunk r2.B.2 B.2")
+  expect plan.runs.is_empty()
+  expect plan.messages() == [
+    "HQ/R1.rack:4: there's no rack R9 at site HQ",
+    "HQ/R1.rack:5: there's no rack r2 at site HQ",
+  ]
+}
+
+test "a port has to be on a panel that its rack lists" {
+  plan = plan_for("patch A.1 R2.A.24; patch A.2 R2.A.25; patch C.1 A.3")
+  expect plan.texts() == ["HQ.R1.A.1>HQ.R2.A.24", "HQ.R2.A.24>HQ.R1.A.1"]
+  expect plan.messages()
+    == ["HQ/R1.rack:4: there's no port HQ.R2.A.25", "HQ/R1.rack:5: there's no port HQ.R1.C.1"]
+}
+
+test "one problem doesn't hide another" {
+  expect plan_for("patch C.1 C.1").problems is [:looped(_), :missing_port(_, _)]
+}
