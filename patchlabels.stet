@@ -1,3 +1,17 @@
 // Plans the labels for a site's cable runs, from the rack files of a campus.
 
-import ./src/plan
+import system
+import ./src/campus { LoadError, OnDisk, RackFiles }
+import ./src/label { Width }
+import ./src/plan { Plan }
+
+// Lists the sites in a campus's folder, in order.
+export fn sites(folder: Str) waits -> List<Text> fails LoadError {
+  with RackFiles = OnDisk {} { campus.sites(system.any_path(folder)).map(name => name) }
+}
+
+// Reads a site's rack files from a campus's folder, and returns a pair of labels for each of its
+// runs, along with the problems that it found. `width` is how many characters fit on a label.
+export fn plan_site(folder: Str, site: Str, width: Width) waits -> Plan fails LoadError {
+  with RackFiles = OnDisk {} { campus.plan_site(system.any_path(folder), site, width) }
+}

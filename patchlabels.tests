@@ -1,0 +1,90 @@
+import system { FakeDisk }
+
+with Fs, Disk, FileInfo, FileControl = FakeDisk.new()
+
+fn write(file: Str, contents: [u8]) { Fs.write_file("campus/{file}", contents) }
+
+fn write_headquarters() {
+  write("HQ/R1.rack", "panel SW 48\npanel A 24\npatch SW.1 A.1\ntrunk A.1 R2.A.1  # riser\n")
+  write("HQ/R2.rack", "panel A 24\npanel SRV 4\npatch A.1 SRV.2\n")
+}
+
+fn texts(site: Str) -> List<Text> {
+  plan_site("campus", site, 40).runs.flat_map(run => [run.first.text, run.last.text])
+}
+
+// Returns why there's no plan for the site.
+fn refusal(site: Str) -> Text? {
+  _ = plan_site("campus", site, 40) catch e { return "{e}" }
+  none
+}
+
+const headquarters_labels: List<Text> = ["HQ.R1.SW.1>HQ.R2.SRV.2", "HQ.R2.SRV.2>HQ.R1.SW.1"]
+
+test "a site's plan comes from its own rack files" {
+  write_headquarters()
+  write("LAB/R1.rack", "this isn't read")
+  expect texts("HQ") == headquarters_labels
+}
+
+test "the sites are the folders that have names" {
+  for file in ["LAB/R1.rack", "HQ/R1.rack", ".git/config", "old copies/R1.rack", "LICENSE"] {
+    write(file, "")
+  }
+
+  expect sites("campus") == ["HQ", "LAB"]
+}
+
+test "a site has to be named exactly, even on a disk that ignores case" {
+  Fs.ignores_case = true
+  write_headquarters()
+  site = each("hq", "LAB", "", ".", "..", "HQ/", "../campus/HQ")
+  expect refusal(site) == "there's no site named {site}"
+}
+
+test "files that aren't racks are passed over" {
+  write_headquarters()
+  for file in ["notes.txt", "R1.rack~", "._R1.rack", "old/R1.rack"] { write("HQ/{file}", "junk") }
+  expect texts("HQ") == headquarters_labels
+}
+
+test "a rack's file with a bad name is refused" {
+  file = each("R 3.rack", "R.3.rack", "R3.RACK")
+  write("HQ/{file}", "")
+  expect plan_site("campus", "HQ", 40) fails :bad_file_name("HQ", _)
+}
+
+test "a comment may be in another encoding" {
+  write_headquarters()
+  write("HQ/R3.rack", concat(["# caf", [0xe9]]))
+  expect texts("HQ") == headquarters_labels
+}
+
+test "a bad line stops the whole plan" {
+  write_headquarters()
+  write("HQ/R3.rack", "panel A 24\npatch A.1 R1.SW.l\n")
+  expect refusal("HQ")
+    == "HQ/R3.rack:2: `R1.SW.l` isn't a port's address, such as A.7, R2.A.7 or HQ.R2.A.7"
+}
+
+test "a file that can't be read isn't taken for a missing rack" {
+  write_headquarters()
+  Fs.denied.push("campus/HQ/R2.rack")
+  expect refusal("HQ") == "campus/HQ/R2.rack: access is denied"
+}
+
+test "a campus's folder has to be there" {
+  expect refusal("HQ") == "campus: no such file or folder"
+}
+
+test "a disk that fails gives the whole plan or none" {
+  write_headquarters()
+  simulate(() => {
+    found = texts("HQ") catch e {
+      expect e is :unreadable(_, _) | :interrupted
+      return
+    }
+
+    expect found == headquarters_labels
+  })
+}

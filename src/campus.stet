@@ -1,0 +1,108 @@
+// Loads rack files from a campus's folder, where each is at SITE/RACK.rack.
+
+import io
+import ./label { Width }
+import ./plan { Plan }
+import ./port { Name }
+import ./rack { Rack }
+
+// All that the library does outside itself is to read below the campus's folder.
+pub port RackFiles {
+  // Lists the folders directly inside the campus's, in order.
+  folders(campus: Path) reads campus within forever -> ok(List<Text>) | failed(io.Error)
+
+  // Lists the names in a site's folder, in order.
+  names(campus: Path, site: Str) reads campus within forever -> ok(List<Text>) | failed(io.Error)
+  contents(campus: Path, site: Str, file: Str) reads campus within forever
+    -> ok(List<u8>) | failed(io.Error)
+}
+
+pub data OnDisk {}
+
+pub OnDisk is RackFiles {
+  fn folders(self, campus: Path) -> RackFiles.folders {
+    entries = io.list(campus) catch e { return :failed(e) }
+    :ok(entries.filter(entry => entry.stat.kind is :folder | :link).map(entry => entry.name))
+  }
+
+  fn names(self, campus: Path, site: Str) -> RackFiles.names {
+    :ok(io.list_names("{campus}/{site}") catch e { return :failed(e) })
+  }
+
+  fn contents(self, campus: Path, site: Str, file: Str) -> RackFiles.contents {
+    :ok(io.read("{campus}/{site}/{file}") catch e { return :failed(e) })
+  }
+}
+
+// Why there's no plan at all.
+pub type LoadError =
+  | unknown_site(name: Text)
+  // A file looks like a rack's, but isn't named NAME.rack.
+  | bad_file_name(site: Text, file: Text)
+  | bad_line(rack.BadLine)
+  | unreadable(path: Text, reason: Text)
+  // The call was canceled, or a read gave no answer.
+  | interrupted
+
+pub LoadError is Shown {
+  fn text(self) -> Text {
+    match self {
+      :unknown_site(name) => "there's no site named {name}"
+      :bad_file_name(site, file) => "{site}/{file}: a rack's file has to be NAME.rack, with only ASCII letters, digits, - and _ in NAME"
+      :bad_line(bad) => "{bad}"
+      :unreadable(path, reason) => "{path}: {reason}"
+      :interrupted => "reading the rack files was interrupted"
+    }
+  }
+}
+
+pub fn sites(campus: Path) -> List<Name> fails LoadError {
+  match RackFiles.folders(campus) {
+    :ok(names) => names.filter_map(name => Name.of(name))
+    :failed(e) => fail unreadable(e)
+    :timed_out | :canceled | :malformed => fail :interrupted
+  }
+}
+
+pub fn plan_site(campus: Path, site: Str, width: Width) -> Plan fails LoadError {
+  // The name is looked for in the listing, since a disk that ignores case would open the folder
+  // under any spelling, and each spelling would give its ports other identifiers.
+  known = sites(campus)
+  picked = known.first_where(name => name == site) else fail :unknown_site(site)
+  Plan(load_site(campus, picked), site, width)
+}
+
+fn load_site(campus: Path, site: Name) -> List<Rack> fails LoadError {
+  files = match RackFiles.names(campus, site) {
+    :ok(names) => names.filter(looks_like_rack_file)
+    :failed(e) => fail unreadable(e)
+    :timed_out | :canceled | :malformed => fail :interrupted
+  }
+
+  files.map(file => load_rack(campus, site, file))
+}
+
+// Editors and file managers leave hidden files beside the real ones. A name such as R1.RACK counts,
+// so that it's refused and not passed over.
+fn looks_like_rack_file(file: Str) -> Bool {
+  not file.starts_with(".") and file.lower_ascii().ends_with(rack.extension)
+}
+
+fn load_rack(campus: Path, site: Name, file: Str) -> Rack fails LoadError {
+  name = rack_name(file) else fail :bad_file_name(site, file)
+
+  // Only a comment can hold anything but ASCII, so its encoding doesn't matter.
+  text = match RackFiles.contents(campus, site, file) {
+    :ok(bytes) => bytes.utf8_lossy()
+    :failed(e) => fail unreadable(e)
+    :timed_out | :canceled | :malformed => fail :interrupted
+  }
+
+  rack.parse(text, site, name) catch e { fail :bad_line(e) }
+}
+
+fn rack_name(file: Str) -> Name? { Name.of(try file.strip_suffix(rack.extension)) }
+
+fn unreadable(error: io.Error) -> LoadError {
+  if error.reason is :canceled { :interrupted } else { :unreadable(error.path, "{error.reason}") }
+}
