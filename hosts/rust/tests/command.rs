@@ -1,0 +1,55 @@
+//! Runs the built command on real files.
+
+use std::process::Command;
+
+const CAMPUS: &str = concat!(env!("CARGO_MANIFEST_DIR"), "/../../examples/campus");
+
+/// Returns the command's exit code, its output and its errors.
+fn run(args: &[&str]) -> (i32, String, String) {
+    let output = Command::new(env!("CARGO_BIN_EXE_print-labels"))
+        .args(args)
+        .output()
+        .unwrap();
+    let text = |bytes| String::from_utf8(bytes).unwrap();
+    (
+        output.status.code().unwrap(),
+        text(output.stdout),
+        text(output.stderr),
+    )
+}
+
+#[test]
+fn a_site_with_no_problems_prints_only_labels() {
+    let labels = "HQ.R1.SW.1>HQ.R2.SRV.1\nHQ.R2.SRV.1>HQ.R1.SW.1\n\
+                  HQ.R1.SW.2>HQ.R2.SRV.2\nHQ.R2.SRV.2>HQ.R1.SW.2\n";
+    assert_eq!(run(&[CAMPUS, "HQ", "32"]), (0, labels.into(), "".into()));
+}
+
+#[test]
+fn problems_are_reported_and_the_other_labels_still_print() {
+    let labels = "LAB.R1.A.1>LAB.R1.SW.1\nLAB.R1.SW.1>LAB.R1.A.1\n";
+    let problems = "LAB.R1.A.2 has more than one patch cable: LAB/R1.rack:7, LAB/R1.rack:8\n\
+                    a run loops back on itself: LAB.R1.A.5, LAB.R1.A.6\n\
+                    LAB/R1.rack:11: there's no rack R9 at site LAB\n";
+    assert_eq!(
+        run(&[CAMPUS, "LAB", "32"]),
+        (1, labels.into(), problems.into())
+    );
+}
+
+#[test]
+fn a_campus_alone_lists_its_sites() {
+    assert_eq!(run(&[CAMPUS]), (0, "HQ\nLAB\n".into(), "".into()));
+}
+
+#[test]
+fn a_failure_prints_no_labels() {
+    assert_eq!(
+        run(&[CAMPUS, "ANNEX", "32"]),
+        (2, "".into(), "there's no site named ANNEX\n".into())
+    );
+    assert_eq!(
+        run(&[CAMPUS, "HQ", "wide"]),
+        (2, "".into(), "WIDTH has to be a whole number\n".into())
+    );
+}
