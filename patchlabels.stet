@@ -12,6 +12,7 @@ export fn sites(folder: Str) waits -> List<Text> fails LoadError {
 
 // Reads a site's rack files from a campus's folder, and returns a pair of labels for each of its
 // runs, along with the problems that it found. `width` is how many characters fit on a label.
+// Another site's files are read only if a run leads there.
 export fn plan_site(folder: Str, site: Str, width: Width) waits -> Plan fails LoadError {
   with RackFiles = OnDisk {} { campus.plan_site(system.any_path(folder), site, width) }
 }

@@ -77,6 +77,49 @@ test "a campus's folder has to be there" {
   expect refusal("HQ") == "campus: no such file or folder"
 }
 
+// A run from EAST to WEST, by way of CORE, which also has a trunk to ANNEX.
+fn write_linked_sites() {
+  write("EAST/R1.rack", "panel A 2\npatch A.1 A.2\ntrunk A.2 CORE.R1.A.1")
+  write("WEST/R1.rack", "panel A 2\npatch A.1 A.2\ntrunk A.2 CORE.R1.A.2")
+  write(
+    "CORE/R1.rack",
+    """
+      panel A 3
+      trunk A.1 EAST.R1.A.2
+      trunk WEST.R1.A.2 A.2
+      trunk A.3 ANNEX.R1.A.1
+      patch A.1 A.2
+      """,
+  )
+}
+
+test "a run is followed through other sites, and has the same labels at each" {
+  write_linked_sites()
+  expect texts(each("EAST", "CORE", "WEST"))
+    == ["EAST.R1.A.1>WEST.R1.A.1", "WEST.R1.A.1>EAST.R1.A.1"]
+}
+
+test "another site is read only if a run leads there" {
+  write_linked_sites()
+  write("ANNEX/R1.rack", "junk")
+  expect refusal("EAST") is none
+  expect plan_site("campus", "CORE", 40) fails :bad_line(_)
+}
+
+test "a cable to a site that isn't there is reported" {
+  write_linked_sites()
+  expect plan_site("campus", "CORE", 40).problems.map(problem => "{problem}")
+    == ["CORE/R1.rack:4: there's no rack R1 at site ANNEX"]
+}
+
+test "a port that's patched twice at another site costs the run its labels" {
+  write_linked_sites()
+  write("WEST/R2.rack", "panel A 1\npatch A.1 R1.A.2")
+  plan = plan_site("campus", "EAST", 40)
+  expect plan.runs.is_empty()
+  expect plan.problems is [:patched_twice(port, _, _)] and port.id() == "WEST.R1.A.2"
+}
+
 test "a disk that fails gives the whole plan or none" {
   write_headquarters()
   simulate(() => {

@@ -64,12 +64,25 @@ pub fn sites(campus: Path) -> List<Name> fails LoadError {
   }
 }
 
+// Reads the site's racks, and then those of each other site that its runs lead to.
 pub fn plan_site(campus: Path, site: Str, width: Width) -> Plan fails LoadError {
   // The name is looked for in the listing, since a disk that ignores case would open the folder
   // under any spelling, and each spelling would give its ports other identifiers.
-  known = sites(campus)
-  picked = known.first_where(name => name == site) else fail :unknown_site(site)
-  Plan(load_site(campus, picked), site, width)
+  var unread = sites(campus)
+  var wanted = unread.filter(name => name == site)
+  if wanted.is_empty() { fail :unknown_site(site) }
+
+  var racks = List<Rack>()
+  loop {
+    for name in wanted { racks.append(load_site(campus, name)) }
+    unread.retain(name => not wanted.has(name))
+
+    // A run that leads to an unread site has no labels yet, since its racks there are missing.
+    plan = Plan(racks, site, width)
+    reached = Set.of(plan.unlabeled.map(port => port.site))
+    wanted = unread.filter(name => reached.has(name))
+    if wanted.is_empty() { return plan }
+  }
 }
 
 fn load_site(campus: Path, site: Name) -> List<Rack> fails LoadError {

@@ -75,3 +75,18 @@ test "a port has to be on a panel that its rack lists" {
 test "one problem doesn't hide another" {
   expect plan_for("patch C.1 C.1").problems is [:looped(_), :missing_port(_, _)]
 }
+
+test "both sites have to list a cable between them" {
+  here = rack_at("HQ", "R1", "patch A.1 B.1; trunk LAB.R1.B.1 B.1")
+  confirmed = Plan([here, rack_at("LAB", "R1", "trunk B.1 HQ.R1.B.1")], "HQ", 40)
+  expect confirmed.texts() == ["HQ.R1.A.1>LAB.R1.B.1", "LAB.R1.B.1>HQ.R1.A.1"]
+
+  // Listing it twice at one site doesn't confirm it.
+  again = rack_at("HQ", "R2", "trunk R1.B.1 LAB.R1.B.1")
+  plan = Plan([here, again, rack_at("LAB", "R1")], "HQ", 40)
+  expect plan.runs.is_empty()
+  expect plan.messages() == [
+    "HQ/R1.rack:4: site LAB doesn't list this cable to LAB.R1.B.1",
+    "HQ/R2.rack:3: site LAB doesn't list this cable to LAB.R1.B.1",
+  ]
+}

@@ -2,7 +2,7 @@
 
 import ./circuit { Circuit }
 import ./port { Port, PortNumber }
-import ./rack { Kind, Line, Rack }
+import ./rack { Cable, Kind, Line, Rack }
 
 // A reason why a run gets no labels.
 pub type Problem =
@@ -14,6 +14,8 @@ pub type Problem =
   | missing_rack(port: Port, line: Line)
   // The line names a panel or a port number that its rack's file doesn't have.
   | missing_port(port: Port, line: Line)
+  // The line lists a cable to `far`, at another site, and that site's files don't list it.
+  | unconfirmed(far: Port, line: Line)
   // The labels for the run between these ports would be `needed` characters long.
   | too_wide(first: Port, last: Port, needed: Size)
 
@@ -25,6 +27,7 @@ pub Problem is Shown {
       :looped(ports) => "a run loops back on itself: {ports.map(port => port.id()).join(", ")}"
       :missing_rack(port, line) => "{line}: there's no rack {port.rack} at site {port.site}"
       :missing_port(port, line) => "{line}: there's no port {port.id()}"
+      :unconfirmed(far, line) => "{line}: site {far.site} doesn't list this cable to {far.id()}"
       :too_wide(first, last, needed) =>
         "the labels for {first.id()} and {last.id()} need a width of {needed}"
     }
@@ -40,7 +43,7 @@ pub fn Inventory.new(racks: [Rack]) -> Inventory {
 
 // Returns all that's wrong with a circuit, whatever the label stock.
 pub fn find(circuit: Circuit, inventory: Inventory) -> List<Problem> {
-  shape_problems(circuit) + bad_references(circuit, inventory)
+  shape_problems(circuit) + bad_references(circuit, inventory) + unconfirmed(circuit, inventory)
 }
 
 fn shape_problems(circuit: Circuit) -> List<Problem> {
@@ -60,6 +63,23 @@ fn bad_references(circuit: Circuit, inventory: Inventory) -> List<Problem> {
   }
 
   problems
+}
+
+// Both sites have to list a cable between them. Otherwise one of them would plan without it, and
+// the two could print different labels for one port.
+fn unconfirmed(circuit: Circuit, inventory: Inventory) -> List<Problem> {
+  crossings = circuit.cables.filter(cable => cable.from.site != cable.to.site).map(outward)
+  listed = Set.of(crossings.map(cable => (cable.kind, cable.from, cable.to)))
+  crossings
+    .filter(cable => not listed.has((cable.kind, cable.to, cable.from)))
+    .filter(cable => inventory.check(cable.to, cable.line) is none)  // The rest are bad references.
+    .map(cable => Problem.unconfirmed(cable.to, cable.line))
+}
+
+// Turns a cable so that it starts at the site that lists it.
+fn outward(cable: Cable) -> Cable {
+  if cable.from.site == cable.line.site { return cable }
+  Cable { ..cable, from: cable.to, to: cable.from }
 }
 
 fn Inventory.check(self, port: Port, line: Line) -> Problem? {
