@@ -1,0 +1,67 @@
+//! Plans sites that are far larger than a real one, where a slow step or a deep recursion would show.
+
+use std::fmt::Write;
+use std::fs;
+use std::path::Path;
+
+use stet_patchlabels::{plan_site, stet, Plan, Problem};
+
+/// Writes a campus whose one site has these racks, named R0, R1 and so on, and plans that site.
+fn plan(campus: &str, racks: impl Iterator<Item = String>) -> Plan {
+    let folder = Path::new(env!("CARGO_TARGET_TMPDIR")).join(campus);
+    fs::create_dir_all(folder.join("HQ")).unwrap();
+    for (i, text) in racks.enumerate() {
+        fs::write(folder.join(format!("HQ/R{i}.rack")), text).unwrap();
+    }
+
+    let plan = stet::block_on(plan_site(folder.to_str().unwrap(), "HQ", 40)).unwrap();
+    fs::remove_dir_all(folder).unwrap();
+    plan
+}
+
+/// Returns a rack with panels A, B and C of `size` ports, and some lines for each port number.
+fn rack(size: usize, lines: impl Fn(usize) -> String) -> String {
+    let mut text = format!("panel A {size}\npanel B {size}\npanel C {size}\n");
+    for n in 1..=size {
+        writeln!(text, "{}", lines(n)).unwrap();
+    }
+    text
+}
+
+#[test]
+fn a_thousand_full_racks() {
+    let racks = (0..1000).map(|i| {
+        let next = (i + 1) % 1000;
+        rack(96, |n| {
+            format!("patch A.{n} B.{n}\ntrunk B.{n} R{next}.C.{n}\npatch C.{n} D.{n}")
+        }) + "panel D 96"
+    });
+
+    let plan = plan("racks", racks);
+    assert_eq!((plan.runs.len(), plan.problems.len()), (96_000, 0));
+    assert_eq!(plan.runs[0].first.text, "HQ.R0.A.1>HQ.R1.D.1");
+}
+
+#[test]
+fn one_very_long_run() {
+    let text = rack(100_000, |n| {
+        format!("patch A.{n} B.{n}\ntrunk B.{n} A.{}", n + 1)
+    });
+    let plan = plan(
+        "long",
+        [text.replacen("A 100000", "A 100001", 1)].into_iter(),
+    );
+    assert_eq!(plan.runs[0].first.text, "HQ.R0.A.1>HQ.R0.A.100001");
+}
+
+#[test]
+fn one_port_that_everything_is_patched_to() {
+    let plan = plan(
+        "hub",
+        [rack(100_000, |n| format!("patch A.1 B.{n}"))].into_iter(),
+    );
+    assert!(plan.runs.is_empty());
+    assert!(
+        matches!(&plan.problems[..], [Problem::PatchedTwice { lines, .. }] if lines.len() == 100_000)
+    );
+}
