@@ -4,6 +4,7 @@ import system
 import ./src/campus { LoadError, OnDisk, RackFiles }
 import ./src/label { Width }
 import ./src/plan { Plan }
+import ./src/rules
 
 // Lists the sites in a campus's folder, in order.
 export fn sites(folder: Str) waits -> List<Text> fails LoadError {
@@ -14,5 +15,15 @@ export fn sites(folder: Str) waits -> List<Text> fails LoadError {
 // runs, along with the problems that it found. `width` is how many characters fit on a label.
 // Another site's files are read only if a run leads there.
 export fn plan_site(folder: Str, site: Str, width: Width) waits -> Plan fails LoadError {
+  // **Both ends agree.**
+  claim if succeeds {
+    every run in result.runs { rules.ends_agree(run) }
+  }
+
+  // **Every label fits.**
+  claim if succeeds {
+    every run in result.runs { rules.fits(run, width) }
+  }
+
   with RackFiles = OnDisk {} { campus.plan_site(system.any_path(folder), site, width) }
 }

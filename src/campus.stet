@@ -5,6 +5,7 @@ import ./label { Width }
 import ./plan { Plan }
 import ./port { Name }
 import ./rack { Rack }
+import ./rules
 
 // All that the library does outside itself is to read below the campus's folder.
 pub port RackFiles {
@@ -66,6 +67,10 @@ pub fn sites(campus: Path) -> List<Name> fails LoadError {
 
 // Reads the site's racks, and then those of each other site that its runs lead to.
 pub fn plan_site(campus: Path, site: Str, width: Width) -> Plan fails LoadError {
+  claim if succeeds {
+    every run in result.runs { rules.ends_agree(run) and rules.fits(run, width) }
+  }
+
   // The name is looked for in the listing, since a disk that ignores case would open the folder
   // under any spelling, and each spelling would give its ports other identifiers.
   var unread = sites(campus)

@@ -5,6 +5,7 @@ import ./label { Label, Width }
 import ./port { Port }
 import ./problem { Inventory, Problem }
 import ./rack { Rack }
+import ./rules
 
 // A run of cables, with a label for each of its two ends.
 pub data Run {
@@ -23,6 +24,8 @@ pub data Plan {
 }
 
 pub fn Plan.new(racks: [Rack], site: Str, width: Width) -> Plan {
+  claim every run in result.runs { rules.ends_agree(run) and rules.fits(run, width) }
+
   inventory = Inventory(racks)
   var plan = Plan {}
   for each in circuit.trace(racks.flat_map(rack => rack.cables), site) {
