@@ -3,6 +3,7 @@
 import ./label { Label }
 import ./plan { Run }
 import ./port { Port }
+import ./rack { Cable, Kind }
 
 pub spec fn address(port: Port) -> [u8] {
   port.site.bytes + "." + port.rack + "." + port.panel + "." + signed_decimal(port.number)
@@ -21,4 +22,43 @@ pub spec fn ends_agree(run: Run) -> Bool {
 
 pub spec fn fits(run: Run, width: Int) -> Bool {
   run.first.text.size <= width and run.last.text.size <= width
+}
+
+// Some line lists a cable of this kind between the two ports.
+pub spec fn connects(cables: [Cable], kind: Kind, a: Port, b: Port) -> Bool {
+  any cable in cables {
+    cable.kind == kind
+      and ((cable.from == a and cable.to == b) or (cable.from == b and cable.to == a))
+  }
+}
+
+// Two cables of this kind lead from the port to different places, so it's in two runs.
+pub spec fn is_patched_twice(cables: [Cable], kind: Kind, port: Port) -> Bool {
+  any a: Port {
+    any b: Port {
+      a != b and connects(cables, kind, port, a) and connects(cables, kind, port, b)
+    }
+  }
+}
+
+// One side of the port has no cable, so nothing passes through it.
+pub spec fn is_end(cables: [Cable], port: Port) -> Bool {
+  any kind: Kind {
+    every far: Port { not connects(cables, kind, port, far) }
+  }
+}
+
+// Cables join these ports one after another, from one end to a different one, and none of the ports
+// is patched twice.
+pub spec fn is_whole_run(cables: [Cable], ports: [Port]) -> Bool {
+  ports.size >= 2
+    and ports[0] != ports[ports.size - 1]
+    and is_end(cables, ports[0])
+    and is_end(cables, ports[ports.size - 1])
+    and (every i in 1..ports.size {
+      any kind: Kind { connects(cables, kind, ports[i - 1], ports[i]) }
+    })
+    and every port in ports {
+      every kind: Kind { not is_patched_twice(cables, kind, port) }
+    }
 }
