@@ -1,0 +1,124 @@
+// The terms and lemmas that only the proofs of tracing use.
+
+part of circuit
+
+// The shape is true of the circuit that has these ports.
+spec fn Wiring.describes(self, shape: Shape, ids: [Id<Port>]) -> Bool {
+  (if shape is :straight(path) {
+    rules.is_whole_run(@cables, path)
+      and every port in path { @ports.find(port) is some(id) and ids.has(id) }
+  } else {
+    true
+  })
+    and every id in ids {
+      every kind: Kind {
+        if @ports.has(id) and rules.is_patched_twice(@cables, kind, @ports.at(id)) {
+          shape.has_fork(@ports.at(id), kind)
+        }
+      }
+    }
+}
+
+spec fn is_mutual(links: Links) -> Bool {
+  every a: Id<Port> {
+    every b: Id<Port> { links.has(a, b) == links.has(b, a) }
+  }
+}
+
+spec fn is_named_by_value(ports: NamedIdMap<Port, Port>) -> Bool {
+  (every id: Id<Port> {
+    if ports.has(id) { ports.find(ports.at(id)) == id }
+  })
+    and every port: Port {
+      if ports.find(port) is some(id) { ports.has(id) and ports.at(id) == port }
+    }
+}
+
+spec fn Wiring.has_link(self, kind: Kind, a: Id<Port>, b: Id<Port>) -> Bool {
+  if kind is :patch { @patches.has(a, b) } else { @trunks.has(a, b) }
+}
+
+spec fn Wiring.connects(self, kind: Kind, a: Port, b: Port) -> Bool {
+  @ports.find(a) is some(from) and @ports.find(b) is some(to) and @has_link(kind, from, to)
+}
+
+// The wiring has these cables, and no others.
+spec fn Wiring.mirrors(self, cables: [Cable]) -> Bool {
+  every kind: Kind {
+    every a: Port {
+      every b: Port { @connects(kind, a, b) == rules.connects(cables, kind, a, b) }
+    }
+  }
+}
+
+// Each port that's in a group has all of its neighbors in the same one.
+spec fn Wiring.is_grouped_by(self, grouping: Grouping) -> Bool {
+  grouping.members.joins(grouping.groups, @ports.by_id) and every a: Id<Port> {
+    every b: Id<Port> {
+      if @are_linked(a, b) { grouping.members.owner_of(a) == grouping.members.owner_of(b) }
+    }
+  }
+}
+
+spec fn Wiring.are_linked(self, a: Id<Port>, b: Id<Port>) -> Bool {
+  @patches.has(a, b) or @trunks.has(a, b)
+}
+
+spec fn Wiring.is_fork(self, id: Id<Port>, kind: Kind) -> Bool {
+  any a: Id<Port> {
+    any b: Id<Port> { a != b and @has_link(kind, id, a) and @has_link(kind, id, b) }
+  }
+}
+
+spec fn Wiring.is_end(self, id: Id<Port>) -> Bool {
+  any kind: Kind {
+    every far: Id<Port> { not @has_link(kind, id, far) }
+  }
+}
+
+spec fn Wiring.is_path(self, path: [Id<Port>]) -> Bool {
+  every i in 1..path.size { @are_linked(path[i - 1], path[i]) }
+}
+
+spec fn Wiring.is_closed(self, ids: [Id<Port>]) -> Bool {
+  every id in ids {
+    @ports.has(id) and every far: Id<Port> {
+      if @are_linked(id, far) { ids.has(far) }
+    }
+  }
+}
+
+proof fn fork_is_found(wiring: Wiring, id: Id<Port>, kind: Kind) {
+  require wiring.ports.has(id)
+  claim if rules.is_patched_twice(wiring.cables, kind, wiring.ports.at(id)) {
+    wiring.is_fork(id, kind)
+  }
+}
+
+proof fn end_is_real(wiring: Wiring, id: Id<Port>) {
+  require wiring.ports.has(id), wiring.is_end(id)
+  claim rules.is_end(wiring.cables, wiring.ports.at(id))
+}
+
+proof fn link_is_real(wiring: Wiring, a: Id<Port>, b: Id<Port>) {
+  require wiring.are_linked(a, b)
+  claim wiring.ports.has(a) and wiring.ports.has(b)
+  claim any kind: Kind {
+    rules.connects(wiring.cables, kind, wiring.ports.at(a), wiring.ports.at(b))
+  }
+
+  prove wiring.connects(:patch, wiring.ports.at(a), wiring.ports.at(b))
+    or wiring.connects(:trunk, wiring.ports.at(a), wiring.ports.at(b))
+}
+
+proof fn path_stays_inside(wiring: Wiring, ids: [Id<Port>], path: [Id<Port>]) {
+  require wiring.is_closed(ids), wiring.is_path(path), path.size > 0, ids.has(path[0])
+  claim every id in path { ids.has(id) }
+
+  if path.size > 1 { path_stays_inside(wiring, ids, path[..path.size - 1]) }
+}
+
+proof fn run_reverses(cables: [Cable], ports: [Port]) {
+  require rules.is_whole_run(cables, ports)
+  claim rules.is_whole_run(cables, ports.reversed())
+}

@@ -1,0 +1,103 @@
+// Decides whether a circuit is a run, a loop or a fork.
+
+part of circuit
+
+fn Wiring.shape(self, ids: [Id<Port>]) -> Shape {
+  proved require @is_closed(ids)
+  claim @describes(result, ids)
+
+  prove every id in ids {
+    every kind: Kind {
+      if rules.is_patched_twice(@cables, kind, @ports.at(id)) { @is_fork(id, kind) }
+    }
+  } by {
+    fork_is_found(self, id, kind)
+  }
+
+  forks = @forks(ids)
+  if not forks.is_empty() { return :forked(forks) }
+
+  start = ids.first_where(id => @free_side(id) is not none) else return :looped
+  steps = @follow(start)
+  proof path_stays_inside(self, ids, steps)
+  path = steps.map(id => @ports.at(id))
+  (first, last) = (path[0], path[path.size - 1])
+
+  // A cable from a port to itself sends the path back the way it came.
+  if first == last { return :looped }
+  proof end_is_real(self, start)
+  proof end_is_real(self, steps[steps.size - 1])
+  prove every i in 1..path.size {
+    any kind: Kind { rules.connects(@cables, kind, path[i - 1], path[i]) }
+  } by {
+    link_is_real(self, steps[i - 1], steps[i])
+  }
+
+  prove every id in ids {
+    every kind: Kind { not rules.is_patched_twice(@cables, kind, @ports.at(id)) }
+  }
+
+  prove every i in 0..path.size {
+    every kind: Kind { not rules.is_patched_twice(@cables, kind, path[i]) }
+  } by {
+    prove ids.has(steps[i])
+  }
+
+  prove rules.is_whole_run(@cables, path)
+  proof run_reverses(@cables, path)
+  :straight(if first < last { path } else { path.reversed() })
+}
+
+fn Wiring.forks(self, ids: [Id<Port>]) -> List<Fork> {
+  proved require every id in ids { @ports.has(id) }
+  claim every id in ids {
+    every kind: Kind {
+      if @is_fork(id, kind) {
+        any fork in result { fork.port == @ports.at(id) and fork.kind == kind }
+      }
+    }
+  }
+
+  var forks = List<Fork>()
+  for id in ids {
+    for kind in Kind.all {
+      far_ends = @far_ends(id, kind)
+      if far_ends.size <= 1 { continue }
+      lines = far_ends.flat_map(far => @links(kind).at(id, far))
+      forks.push(Fork { port: @ports.at(id), kind, lines })
+    }
+  }
+
+  forks
+}
+
+// Returns the kind of cable that a port lacks. A port that lacks one is the end of a run.
+fn Wiring.free_side(self, id: Id<Port>) -> Kind? {
+  claim if result is not none { @is_end(id) }
+
+  Kind.all.first_where(kind => @far_ends(id, kind).is_empty())
+}
+
+// Lists the ports from an end onward. It could go round forever in a circuit that has a fork.
+fn Wiring.follow(self, start: Id<Port>) -> List<Id<Port>> {
+  claim result.size >= 1
+    and result[0] == start
+    and @is_path(result)
+    and @is_end(result[result.size - 1])
+
+  var path: List<Id<Port>> = [start]
+  var at = start, kind = opposite(@free_side(start) else panic("a path starts at an end"))
+  while @far_ends(at, kind).first() is some(next) {
+    invariant path.size >= 1 and path[0] == start and path[path.size - 1] == at and @is_path(path)
+
+    path.push(next)
+    (at, kind) = (next, opposite(kind))
+  }
+
+  path
+}
+
+table opposite(kind: Kind) -> Kind {
+  :patch => :trunk
+  :trunk => :patch
+}
