@@ -15,6 +15,9 @@ export fn sites(folder: Str) waits -> List<Text> fails LoadError {
 // runs, along with the problems that it found. `width` is how many characters fit on a label.
 // Another site's files are read only if a run leads there.
 export fn plan_site(folder: Str, site: Str, width: Width) waits -> Plan fails LoadError {
+  // **Unique.**
+  claim if succeeds { rules.has_unique_ids(result.runs) }
+
   // **Both ends agree.**
   claim if succeeds {
     every run in result.runs { rules.ends_agree(run) }

@@ -67,6 +67,7 @@ pub fn sites(campus: Path) -> List<Name> fails LoadError {
 
 // Reads the site's racks, and then those of each other site that its runs lead to.
 pub fn plan_site(campus: Path, site: Str, width: Width) -> Plan fails LoadError {
+  claim if succeeds { rules.has_unique_ids(result.runs) }
   claim if succeeds {
     every run in result.runs { rules.ends_agree(run) and rules.fits(run, width) }
   }

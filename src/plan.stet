@@ -4,7 +4,7 @@ import ./circuit { Circuit }
 import ./label { Label, Width }
 import ./port { Port }
 import ./problem { Inventory, Problem }
-import ./rack { Rack }
+import ./rack { Kind, Rack }
 import ./rules
 
 // A run of cables, with a label for each of its two ends.
@@ -25,17 +25,101 @@ pub data Plan {
 
 pub fn Plan.new(racks: [Rack], site: Str, width: Width) -> Plan {
   claim every run in result.runs { rules.ends_agree(run) and rules.fits(run, width) }
+  claim rules.has_unique_ids(result.runs)
+
+  // **End to end.** No port on a labeled run is patched twice, and its labels are for its real
+  // ends.
+  spec listed = racks.flat_map(rack => rack.cables)
+  claim every run in result.runs { rules.is_labeled_end_to_end(listed, run) }
+
+  // **Reported.** Every port at the site that's patched twice is among the problems.
+  claim every port: Port {
+    every kind: Kind {
+      if port.site == site and rules.is_patched_twice(listed, kind, port) {
+        rules.reports_twice(result.problems, port, kind)
+      }
+    }
+  }
 
   inventory = Inventory(racks)
   var plan = Plan {}
-  for each in circuit.trace(racks.flat_map(rack => rack.cables), site) {
+  circuits = circuit.trace(racks.flat_map(rack => rack.cables), site)
+  for done, each in circuits {
+    invariant every run in plan.runs {
+      is_labeled(run) and rules.fits(run, width) and rules.is_whole_run(listed, run.ports)
+    }
+
+    invariant every run in plan.runs {
+      any i in 0..done { circuits[i].shape == :straight(run.ports) }
+    }
+
+    invariant every j, run in plan.runs {
+      every i in 0..j {
+        every port in plan.runs[i].ports { not run.ports.has(port) }
+      }
+    }
+
+    invariant every i in 0..done {
+      every port: Port {
+        every kind: Kind {
+          if circuits[i].shape.has_fork(port, kind) {
+            rules.reports_twice(plan.problems, port, kind)
+          }
+        }
+      }
+    }
+
     plan.add(each, inventory, width)
   }
 
+  proof ids_differ(plan.runs)
   plan
 }
 
+spec fn is_labeled(run: Run) -> Bool {
+  rules.ends_agree(run)
+    and run.ports.size > 0
+    and run.first.own == run.ports[0]
+    and run.last.own == run.ports[run.ports.size - 1]
+}
+
+proof fn ids_differ(runs: [Run]) {
+  require every run in runs { is_labeled(run) and run.first.own != run.last.own }
+  require every j, run in runs {
+    every i in 0..j {
+      every port in runs[i].ports { not run.ports.has(port) }
+    }
+  }
+
+  claim rules.has_unique_ids(runs)
+  prove every a: Port {
+    every b: Port {
+      if rules.address(a) == rules.address(b) { a == b }
+    }
+  } by {
+    addresses_differ(a, b)
+  }
+}
+
+proof fn addresses_differ(a: Port, b: Port) {
+  claim if rules.address(a) == rules.address(b) { a == b }
+}
+
 fn Plan.add(edit self, circuit: Circuit, inventory: Inventory, width: Width) {
+  claim @runs == old @runs
+    or (@runs.last() is some(run)
+      and @runs == old @runs + [run]
+      and is_labeled(run)
+      and rules.fits(run, width)
+      and circuit.shape == :straight(run.ports))
+  claim every port: Port {
+    every kind: Kind {
+      if circuit.shape.has_fork(port, kind) or rules.reports_twice(old @problems, port, kind) {
+        rules.reports_twice(@problems, port, kind)
+      }
+    }
+  }
+
   problems = problem.find(circuit, inventory)
   if not problems.is_empty() { return @refuse(circuit, problems) }
 

@@ -3,6 +3,7 @@
 import ./circuit { Circuit }
 import ./port { Port, PortNumber }
 import ./rack { Cable, Kind, Line, Rack }
+import ./rules
 
 // A reason why a run gets no labels.
 pub type Problem =
@@ -43,6 +44,12 @@ pub fn Inventory.new(racks: [Rack]) -> Inventory {
 
 // Returns all that's wrong with a circuit, whatever the label stock.
 pub fn find(circuit: Circuit, inventory: Inventory) -> List<Problem> {
+  claim every port: Port {
+    every kind: Kind {
+      if circuit.shape.has_fork(port, kind) { rules.reports_twice(result, port, kind) }
+    }
+  }
+
   shape_problems(circuit) + bad_references(circuit, inventory) + unconfirmed(circuit, inventory)
 }
 

@@ -3,6 +3,7 @@
 import ./label { Label }
 import ./plan { Run }
 import ./port { Port }
+import ./problem { Problem }
 import ./rack { Cable, Kind }
 
 pub spec fn address(port: Port) -> [u8] {
@@ -61,4 +62,27 @@ pub spec fn is_whole_run(cables: [Cable], ports: [Port]) -> Bool {
     and every port in ports {
       every kind: Kind { not is_patched_twice(cables, kind, port) }
     }
+}
+
+// The run's labels are for the two ends of a whole run of these cables.
+pub spec fn is_labeled_end_to_end(cables: [Cable], run: Run) -> Bool {
+  is_whole_run(cables, run.ports)
+    and run.first.own == run.ports[0]
+    and run.last.own == run.ports[run.ports.size - 1]
+}
+
+pub spec fn has_id(run: Run, id: [u8]) -> Bool { run.first.id == id or run.last.id == id }
+
+pub spec fn has_unique_ids(runs: [Run]) -> Bool {
+  every j, run in runs {
+    run.first.id != run.last.id and every i in 0..j {
+      not has_id(runs[i], run.first.id) and not has_id(runs[i], run.last.id)
+    }
+  }
+}
+
+pub spec fn reports_twice(problems: [Problem], port: Port, kind: Kind) -> Bool {
+  any problem in problems {
+    problem is :patched_twice(reported, side, _) and reported == port and side == kind
+  }
 }
