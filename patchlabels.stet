@@ -1,5 +1,8 @@
 // Plans the labels for a site's cable runs, from the rack files of a campus.
 
+// A release proves that every id finds its port, and that every index and sum is in range.
+must only panic explicitly
+
 import system
 import ./src/campus { LoadError, OnDisk, RackFiles }
 import ./src/label { Width }

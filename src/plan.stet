@@ -106,6 +106,7 @@ proof fn addresses_differ(a: Port, b: Port) {
 }
 
 fn Plan.add(edit self, circuit: Circuit, inventory: Inventory, width: Width) {
+  proved require if circuit.shape is :straight(ports) { ports.size >= 2 }
   claim @runs == old @runs
     or (@runs.last() is some(run)
       and @runs == old @runs + [run]
