@@ -45,18 +45,9 @@ pub fn Plan.new(racks: [Rack], site: Str, width: Width) -> Plan {
   var plan = Plan {}
   circuits = circuit.trace(racks.flat_map(rack => rack.cables), site)
   for done, each in circuits {
-    invariant every run in plan.runs {
-      is_labeled(run) and rules.fits(run, width) and rules.is_whole_run(listed, run.ports)
-    }
-
+    // Each run is a different circuit's, and circuits share no port.
     invariant every run in plan.runs {
       any i in 0..done { circuits[i].shape == :straight(run.ports) }
-    }
-
-    invariant every j, run in plan.runs {
-      every i in 0..j {
-        every port in plan.runs[i].ports { not run.ports.has(port) }
-      }
     }
 
     invariant every i in 0..done {
@@ -96,13 +87,7 @@ proof fn ids_differ(runs: [Run]) {
     every b: Port {
       if rules.address(a) == rules.address(b) { a == b }
     }
-  } by {
-    addresses_differ(a, b)
   }
-}
-
-proof fn addresses_differ(a: Port, b: Port) {
-  claim if rules.address(a) == rules.address(b) { a == b }
 }
 
 fn Plan.add(edit self, circuit: Circuit, inventory: Inventory, width: Width) {

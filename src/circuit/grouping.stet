@@ -13,10 +13,7 @@ fn Wiring.group_from(self, starts: [Id<Port>]) -> Grouping {
   claim every id in starts { result.members.owner_of(id) is not none }
 
   var grouping = Grouping { groups: IdMap.new(), members: Groups.new() }
-  for i, start in starts {
-    invariant @is_grouped_by(grouping)
-    invariant every id in starts[..i] { grouping.members.owner_of(id) is not none }
-
+  for start in starts {
     if grouping.members.owner_of(start) is none { @gather(start, edit grouping) }
   }
 

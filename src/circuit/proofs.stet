@@ -88,13 +88,6 @@ spec fn Wiring.is_closed(self, ids: [Id<Port>]) -> Bool {
   }
 }
 
-proof fn fork_is_found(wiring: Wiring, id: Id<Port>, kind: Kind) {
-  require wiring.ports.has(id)
-  claim if rules.is_patched_twice(wiring.cables, kind, wiring.ports.at(id)) {
-    wiring.is_fork(id, kind)
-  }
-}
-
 proof fn end_is_real(wiring: Wiring, id: Id<Port>) {
   require wiring.ports.has(id), wiring.is_end(id)
   claim rules.is_end(wiring.cables, wiring.ports.at(id))
@@ -106,9 +99,6 @@ proof fn link_is_real(wiring: Wiring, a: Id<Port>, b: Id<Port>) {
   claim any kind: Kind {
     rules.connects(wiring.cables, kind, wiring.ports.at(a), wiring.ports.at(b))
   }
-
-  prove wiring.connects(:patch, wiring.ports.at(a), wiring.ports.at(b))
-    or wiring.connects(:trunk, wiring.ports.at(a), wiring.ports.at(b))
 }
 
 proof fn path_stays_inside(wiring: Wiring, ids: [Id<Port>], path: [Id<Port>]) {

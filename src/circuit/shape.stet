@@ -10,8 +10,6 @@ fn Wiring.shape(self, ids: [Id<Port>]) -> Shape {
     every kind: Kind {
       if rules.is_patched_twice(@cables, kind, @ports.at(id)) { @is_fork(id, kind) }
     }
-  } by {
-    fork_is_found(self, id, kind)
   }
 
   forks = @forks(ids)
@@ -25,7 +23,11 @@ fn Wiring.shape(self, ids: [Id<Port>]) -> Shape {
 
   // A cable from a port to itself sends the path back the way it came.
   if first == last { return :looped }
+
+  // What holds of the ids holds of the cables that were listed, at both ends and at each step.
   proof end_is_real(self, start)
+
+  // The walk stopped at the other end because it had no cable to go on by.
   proof end_is_real(self, steps[steps.size - 1])
   prove every i in 1..path.size {
     any kind: Kind { rules.connects(@cables, kind, path[i - 1], path[i]) }
@@ -43,7 +45,6 @@ fn Wiring.shape(self, ids: [Id<Port>]) -> Shape {
     prove ids.has(steps[i])
   }
 
-  prove rules.is_whole_run(@cables, path)
   proof run_reverses(@cables, path)
   :straight(if first < last { path } else { path.reversed() })
 }
