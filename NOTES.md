@@ -18,6 +18,6 @@
 - Hidden files, subfolders and files that don't end in `.rack` are passed over. A file such as `R 1.rack` or `R1.RACK` stops the plan, so that a rack isn't left out unnoticed.
 - A rack's file may have CR LF line ends, a UTF-8 byte order mark, and comments in any encoding.
 - A port's number may have leading zeros, which aren't printed.
-- A symbolic link can't lead out of the campus's folder. A site or a rack's file that does can't be read.
+- A site's folder may be a symbolic link within the campus's folder, and a rack's file may be one within its site's. One that leads further can't be read.
 - A rack's file may list a cable between two other racks, but one end has to be at the file's own site.
 - Runs and problems are in the order of their least port at the picked site, by rack, panel and number. A run's first label is for its lesser end.
