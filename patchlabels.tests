@@ -131,3 +131,9 @@ test "a disk that fails gives the whole plan or none" {
     expect found == headquarters_labels
   })
 }
+
+test "a message doesn't pass a file's control characters on to a terminal" {
+  (file, text) = each(("R1.rack", "patch \u{1b}[2J A.1"), ("\u{1b}[2J.rack", ""))
+  write("HQ/{file}", text)
+  expect refusal("HQ") is some(message) and message.contains("[2J") and not message.has('\u{1b}')
+}

@@ -1,6 +1,7 @@
 // Loads rack files from a campus's folder, where each is at SITE/RACK.rack.
 
 import io
+import printf
 import ./label { Width }
 import ./plan { Plan }
 import ./port { Name }
@@ -49,7 +50,7 @@ pub LoadError is Shown {
   fn text(self) -> Text {
     match self {
       :unknown_site(name) => "there's no site named {name}"
-      :bad_file_name(site, file) => "{site}/{file}: a rack's file has to be NAME.rack, with only ASCII letters, digits, - and _ in NAME"
+      :bad_file_name(site, file) => "{site}/{printf.replace_control_chars(file)}: a rack's file has to be NAME.rack, with only ASCII letters, digits, - and _ in NAME"
       :bad_line(bad) => "{bad}"
       :unreadable(path, reason) => "{path}: {reason}"
       :interrupted => "reading the rack files was interrupted"

@@ -1,5 +1,6 @@
 // Reads the text of one rack's file.
 
+import printf
 import ./port { Name, Port, PortNumber }
 
 // A port has room for one cable of each kind, and a run passes through it from one to the other.
@@ -39,7 +40,7 @@ Mistake is Shown {
       :bad_panel_name => "a panel's name can only have ASCII letters, digits, - and _"
       :bad_port_count => "a panel's number of ports has to be a whole number, from 1 up"
       :repeated_panel => "this rack already has a panel of that name"
-      :bad_address(word) => "`{word}` isn't a port's address, such as A.7, R2.A.7 or HQ.R2.A.7"
+      :bad_address(word) => "`{printf.replace_control_chars(word)}` isn't a port's address, such as A.7, R2.A.7 or HQ.R2.A.7"
       :outside_site => "neither end of this cable is at this site"
     }
   }
