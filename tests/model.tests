@@ -1,25 +1,15 @@
-// Compares the library with a slow, plain model on random campuses. The model works on addresses as
-// text, and calls nothing of the library's.
+// Compares the library with a slow, plain model on random campuses. The model calls nothing of the
+// library's, and never sees the files' text.
 
 import random
 import system { FakeDisk }
 import ../patchlabels
+import ./campuses { Address, Wire, kinds, random_wires, rack_names, site_names }
 
 with Fs, Disk, FileInfo, FileControl = FakeDisk.new()
 
-// A line in a file of the site `listed_by`.
-data Wire { kind: Text, a: Text, b: Text, listed_by: Text }
-
-const site_names: List<Text> = ["N", "S", "WW"]
-const kinds: List<Text> = ["patch", "trunk"]
-
-// Each site has racks R1 and R2, and each of those has a panel A with 10 ports.
-fn is_real(port: Str) -> Bool { not port.contains(".R9.") and not port.ends_with(".11") }
-
-fn site_of(port: Str) -> Str { port.cut('.').0 }
-
-fn far_ends(wires: [Wire], port: Str, kind: Str) -> Set<Text> {
-  var found = Set<Text>()
+fn far_ends(wires: [Wire], port: Address, kind: Str) -> Set<Address> {
+  var found = Set<Address>()
   for wire in wires {
     if wire.kind == kind and wire.a == port { found.add(wire.b) }
     if wire.kind == kind and wire.b == port { found.add(wire.a) }
@@ -28,7 +18,7 @@ fn far_ends(wires: [Wire], port: Str, kind: Str) -> Set<Text> {
   found
 }
 
-fn connected(wires: [Wire], ports: Set<Text>) -> Set<Text> {
+fn connected(wires: [Wire], ports: Set<Address>) -> Set<Address> {
   var more = copy ports
   for wire in wires {
     if ports.has(wire.a) or ports.has(wire.b) { more.extend([wire.a, wire.b]) }
@@ -37,46 +27,63 @@ fn connected(wires: [Wire], ports: Set<Text>) -> Set<Text> {
   if more.size == ports.size { more } else { connected(wires, more) }
 }
 
-fn ports_at(wires: [Wire], site: Str) -> Set<Text> {
-  Set.of(wires.flat_map(wire => [wire.a, wire.b]).filter(port => site_of(port) == site))
+fn ports_at(wires: [Wire], site: Str) -> Set<Address> {
+  Set.of(wires.flat_map(wire => [wire.a, wire.b]).filter(port => port.site == site))
 }
 
-// Returns the lines of `site`, and of each site that its cables lead to.
-fn loaded_wires(all: [Wire], site: Str) -> List<Wire> {
-  var wires = all.filter(wire => wire.listed_by == site)
+// Returns `site`, and each site that its cables lead to.
+fn loaded_sites(all: [Wire], site: Str) -> Set<Text> {
+  var loaded = Set.of([copy site])
   for _ in site_names {
-    reached = connected(wires, ports_at(wires, site))
-    wires = all.filter(wire => reached.any(port => site_of(port) == wire.listed_by))
+    wires = all.filter(wire => loaded.has(wire.site))
+    loaded.extend(connected(wires, ports_at(wires, site)).map(port => port.site))
   }
 
-  wires
+  loaded
 }
 
 fn is_listed_by(wires: [Wire], wire: Wire, site: Str) -> Bool {
-  far_ends(wires.filter(other => other.listed_by == site), wire.a, wire.kind).has(wire.b)
+  far_ends(wires.filter(other => other.site == site), wire.a, wire.kind).has(wire.b)
 }
+
+// Lists a run's ports, from one of its ends to the other.
+fn walk(wires: [Wire], start: Address) -> List<Address> {
+  var path: List<Address> = [start]
+  loop {
+    neighbors = kinds.flat_map(kind => far_ends(wires, path[path.size - 1], kind).keys())
+    next = neighbors.first_where(port => not path.has(port)) else return path
+    path.push(next)
+  }
+}
+
+fn ids(ports: [Address]) -> List<Text> { ports.map(port => "{port}") }
 
 data Outcome {
-  labels: Set<Text> = Set(),
-  problems: Set<Text> = Set(),
-  unlabeled: Set<Text> = Set(),
+  runs: List<Text> = [],
+  // The problems of each set of connected ports. They're sorted, since they may be in any order.
+  problems: List<List<Text>> = [],
+  unlabeled: List<Text> = [],
 }
 
-fn faults(wires: [Wire], ports: Set<Text>, ends: [Text]) -> List<Text> {
+fn faults(wires: [Wire], ports: [Address], ends: [Address]) -> List<Text> {
   var found = List<Text>()
   for port in ports {
-    if kinds.any(kind => far_ends(wires, port, kind).size > 1) { found.push("twice {port}") }
+    for kind in kinds {
+      if far_ends(wires, port, kind).size <= 1 { continue }
+      listed = wires.filter(wire => wire.kind == kind and (wire.a == port or wire.b == port))
+      found.push("twice {port} {kind} {listed.map(wire => wire.line()).sorted()}")
+    }
   }
 
-  if found.is_empty() and ends.size != 2 { found.push("loop {ports.keys().sorted()}") }
-  for port in ports {
-    if not is_real(port) { found.push("missing {port}") }
-  }
-
+  if found.is_empty() and ends.size != 2 { found.push("loop {ids(ports)}") }
   for wire in wires {
-    for port in [wire.a, wire.b] {
-      if is_real(port) and not is_listed_by(wires, wire, site_of(port)) {
-        found.push("unconfirmed {port}")
+    for port in Set.of([wire.a, wire.b]) {
+      if not rack_names(port.site).has(port.rack) {
+        found.push("no_rack {port} {wire.line()}")
+      } else if port.number > campuses.panel_size(port.site, port.rack, port.panel) {
+        found.push("no_port {port} {wire.line()}")
+      } else if not is_listed_by(wires, wire, port.site) {
+        found.push("unconfirmed {port} {wire.line()}")
       }
     }
   }
@@ -85,84 +92,68 @@ fn faults(wires: [Wire], ports: Set<Text>, ends: [Text]) -> List<Text> {
 }
 
 fn model(all: [Wire], site: Str, width: Int) -> Outcome {
-  loaded = loaded_wires(all, site)
-  var outcome = Outcome {}
-  for start in ports_at(loaded, site) {
-    ports = connected(loaded, Set.of([start]))
+  sites = loaded_sites(all, site)
+  loaded = all.filter(wire => sites.has(wire.site))
+  var outcome = Outcome {}, seen = Set<Address>()
+  for start in ports_at(loaded, site).keys().sorted() {
+    if seen.has(start) { continue }
+    ports = connected(loaded, Set.of([start])).keys().sorted()
+    seen.extend(ports)
     wires = loaded.filter(wire => ports.has(wire.a))
-    ends = ports.keys().filter(port => kinds.any(kind => far_ends(wires, port, kind).is_empty()))
+    ends = ports.filter(port => kinds.any(kind => far_ends(wires, port, kind).is_empty()))
     var problems = faults(wires, ports, ends)
     if problems.is_empty() and wires.any(wire => wire.kind == "patch") {
-      labels = ["{ends[0]}>{ends[1]}", "{ends[1]}>{ends[0]}"]
-      if labels[0].size <= width {
-        outcome.labels.extend(labels)
+      (a, b) = (ends[0], ends[1])
+      needed = "{a}>{b}".size
+      if needed <= width {
+        outcome.runs.push("{a} {a}>{b} {a} {b}, {b} {b}>{a} {b} {a}, {ids(walk(wires, a))}")
       } else {
-        problems.push("wide {ends.sorted()}")
+        problems.push("wide {a} {b} {needed}")
       }
     }
 
-    outcome.problems.extend(problems)
-    if not problems.is_empty() { outcome.unlabeled.add_all(ports) }
+    if problems.is_empty() { continue }
+    outcome.problems.push(problems.sorted())
+    outcome.unlabeled.extend(ids(ports))
   }
 
   outcome
 }
 
-fn actual(site: Str, width: Int) -> Outcome {
+fn expect_plan(site: Str, width: Int, expected: Outcome) {
   plan = patchlabels.plan_site("campus", site, width)
-  labels = plan.runs.flat_map(run => [run.first, run.last])
-  expect Set.of(labels.map(label => label.id)).size == labels.size
-
-  problems = plan.problems.map(problem => match problem {
-    :patched_twice(port, _, _) => "twice {port.id()}"
-    :looped(ports) => "loop {ports.map(port => port.id()).sorted()}"
-    :missing_rack(port, _) | :missing_port(port, _) => "missing {port.id()}"
-    :unconfirmed(far, _) => "unconfirmed {far.id()}"
-    :too_wide(first, last, _) => "wide {[first, last].map(port => port.id()).sorted()}"
+  runs = plan.runs.map(run => {
+    labels = [run.first, run.last].map(it => "{it.id} {it.text} {it.own.id()} {it.far.id()}")
+    "{labels.join(", ")}, {run.ports.map(port => port.id())}"
   })
 
-  Outcome {
-    labels: Set.of(labels.map(label => label.text)),
-    problems: Set.of(problems),
-    unlabeled: Set.of(plan.unlabeled.map(port => port.id())),
-  }
-}
+  expect runs == expected.runs
+  expect plan.unlabeled.map(port => port.id()) == expected.unlabeled
 
-fn random_port(edit rng: random.Rng, near: Str) -> Text {
-  site = if rng.below(4) == 0 { site_names[rng.below(3)] } else { copy near }
-  rack = if rng.below(40) == 0 { 9 } else { 1 + rng.below(2) }
-  number = if rng.below(40) == 0 { 11 } else { 1 + rng.below(10) }
-  "{site}.R{rack}.A.{number}"
-}
+  var problems = plan.problems.map(problem => match problem {
+    :patched_twice(port, kind, lines) =>
+      "twice {port.id()} {kind} {lines.map(line => "{line}").sorted()}"
+    :looped(ports) => "loop {ports.map(port => port.id())}"
+    :missing_rack(port, line) => "no_rack {port.id()} {line}"
+    :missing_port(port, line) => "no_port {port.id()} {line}"
+    :unconfirmed(far, line) => "unconfirmed {far.id()} {line}"
+    :too_wide(first, last, needed) => "wide {first.id()} {last.id()} {needed}"
+  })
 
-// Lays runs of up to four cables. There are few ports, so some runs meet, and a few are closed.
-fn random_wires(seed: Int) -> List<Wire> {
-  var rng = random.new(seed), wires = List<Wire>()
-  for _ in 0..rng.below(9) {
-    start = random_port(edit rng, site_names[rng.below(3)])
-    var a = start
-    first_side = rng.below(2)
-    for side in first_side..=first_side + rng.below(4) {
-      b = if rng.below(12) == 0 { copy start } else { random_port(edit rng, site_of(a)) }
-      kind = kinds[side % 2]
-      wires.push(Wire { kind, a, b, listed_by: site_of(a) })
-      if rng.below(8) > 0 { wires.push(Wire { kind, a: b, b: a, listed_by: site_of(b) }) }
-      a = b
-    }
+  for group in expected.problems {
+    expect problems.first_items(group.size).sorted() == group
+    problems.remove_range(0, group.size)
   }
 
-  rng.shuffle(edit wires)
-  wires
+  expect problems == []
 }
 
-fn write_campus(wires: [Wire]) {
+fn write_campus(wires: [Wire], seed: Int) {
+  var rng = random.new(seed)
   for site in site_names {
-    var files: List<Text> = ["panel A 10\n", "panel A 10\n"]
-    for i, wire in wires {
-      if wire.listed_by == site { files[i % 2].add("{wire.kind} {wire.a} {wire.b}\n") }
+    for rack in rack_names(site) {
+      Fs.write_file("campus/{site}/{rack}.rack", campuses.rack_text(wires, site, rack, edit rng))
     }
-
-    for i, text in files { Fs.write_file("campus/{site}/R{i + 1}.rack", text) }
   }
 }
 
@@ -170,12 +161,25 @@ type Width = Int where 17 <= it <= 23
 
 test "each site's plan agrees with the model" (seed: Int, width: Width) {
   wires = random_wires(seed)
-  write_campus(wires)
-  for site in site_names { expect actual(site, width) == model(wires, site, width) }
+  write_campus(wires, seed)
+  for site in site_names { expect_plan(site, width, model(wires, site, width)) }
+}
+
+test "a bad file stops the plans whose runs lead to its site, and no others" (seed: Int) {
+  wires = random_wires(seed)
+  write_campus(wires, seed)
+  Fs.write_file("campus/S/R5.rack", "junk")
+  for site in site_names {
+    if loaded_sites(wires, site).has("S") {
+      expect patchlabels.plan_site("campus", site, 40) fails :bad_line(_)
+    } else {
+      expect_plan(site, 40, model(wires, site, 40))
+    }
+  }
 }
 
 test "no identifier is on two different labels, whichever sites are picked" (seed: Int) {
-  write_campus(random_wires(seed))
+  write_campus(random_wires(seed), seed)
   var printed = Map<Text, Text>()
   for site in site_names {
     for run in patchlabels.plan_site("campus", site, 40).runs {
@@ -188,8 +192,12 @@ test "no identifier is on two different labels, whichever sites are picked" (see
 
 test "the random campuses have labels, and every kind of problem" {
   outcomes = List.filled_by(120, n => model(random_wires(n), site_names[n % 3], 17 + n % 7))
-  expect outcomes.count(outcome => not outcome.labels.is_empty()) >= 30
-  for word in ["twice", "loop", "missing", "unconfirmed", "wide"] {
-    expect outcomes.any(outcome => outcome.problems.any(problem => problem.starts_with(word)))
+  expect outcomes.count(outcome => not outcome.runs.is_empty()) >= 30
+  expect outcomes.count(outcome => outcome.runs.size > 1) >= 5
+  expect outcomes.count(outcome => outcome.problems.size > 1) >= 30
+
+  problems = outcomes.flat_map(outcome => outcome.problems.flat_map(group => group))
+  for word in ["twice", "loop", "no_rack", "no_port", "unconfirmed", "wide"] {
+    expect problems.count(problem => problem.starts_with(word)) >= 5
   }
 }
