@@ -16,7 +16,7 @@
 ## Other rules
 - A site's folder has to have a name. Other folders, such as `.git` or `old copies`, aren't sites.
 - Hidden files, subfolders and files that don't end in `.rack` are passed over. A file such as `R 1.rack` or `R1.RACK` stops the plan, so that a rack isn't left out unnoticed.
-- A rack's file may have CR LF line ends, a UTF-8 byte order mark, and comments in any encoding.
+- A rack's file may have CR LF or CR line ends, a UTF-8 byte order mark, and comments in any encoding.
 - A port's number may have leading zeros, which aren't printed.
 - A site's folder may be a symbolic link within the campus's folder, and a rack's file may be one within its site's. One that leads further can't be read.
 - A rack's file may list a cable between two other racks, but one end has to be at the file's own site.

@@ -59,12 +59,17 @@ pub const extension = ".rack"
 // ends.
 pub fn parse(text: Str, site: Name, name: Name) -> Rack {
   var rack = Rack { site, name, panels: Map(), cables: [] }
-  for index, content in text.lines() {
+  for index, content in lines_of(text) {
     line = Line { site, rack: name, number: index + 1 }
     rack.add_line(content, line) catch mistake { fail BadLine { line, mistake } }
   }
 
   rack
+}
+
+// A CR by itself ends a line too. Otherwise a comment would hide every cable that came after it.
+fn lines_of(text: Str) -> List<Text> {
+  text.replace("\r\n", "\n").replace("\r", "\n").lines().map(line => line)
 }
 
 fn Rack.add_line(edit self, content: Str, line: Line) fails Mistake {

@@ -27,6 +27,12 @@ test "a file from a Windows editor is read" {
   expect listed(rack) == ["HQ/R1.rack:2 patch HQ.R1.A.1 HQ.R1.A.2"]
 }
 
+test "a comment ends with its line, however the line ends" {
+  end = each("\n", "\r\n", "\r")
+  rack = parse("# Comms room{end}{end}patch A.1 A.2{end}", "HQ", "R1")
+  expect listed(rack) == ["HQ/R1.rack:3 patch HQ.R1.A.1 HQ.R1.A.2"]
+}
+
 expect parse("", "HQ", "R1").cables.is_empty()
 
 fn mistake_in(content: Str) -> Mistake? {

@@ -114,5 +114,5 @@ pub fn rack_text(wires: [Wire], site: Str, rack: Str, edit rng: random.Rng) -> T
     if size > 0 { lines.push("panel {panel} {size}") }
   }
 
-  lines.join(pick(edit rng, ["\n", "\r\n"]))
+  lines.join(pick(edit rng, ["\n", "\r\n", "\r"]))
 }
