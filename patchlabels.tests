@@ -44,7 +44,10 @@ test "a site has to be named exactly, even on a disk that ignores case" {
 
 test "files that aren't racks are passed over" {
   write_headquarters()
-  for file in ["notes.txt", "R1.rack~", "._R1.rack", "old/R1.rack"] { write("HQ/{file}", "junk") }
+  for file in ["notes.txt", "R1.rack~", "._R1.rack", "old/R1.rack", "R3.rack/photo.jpg"] {
+    write("HQ/{file}", "junk")
+  }
+
   expect texts("HQ") == headquarters_labels
 }
 

@@ -13,7 +13,7 @@ pub port RackFiles {
   // Lists the folders directly inside the campus's, in order.
   folders(campus: Path) reads campus within forever -> ok(List<Text>) | failed(io.Error)
 
-  // Lists the names in a site's folder, in order.
+  // Lists the names in a site's folder, in order, apart from its subfolders.
   names(campus: Path, site: Str) reads campus within forever -> ok(List<Text>) | failed(io.Error)
   contents(campus: Path, site: Str, file: Str) reads campus within forever
     -> ok(List<u8>) | failed(io.Error)
@@ -28,12 +28,20 @@ pub OnDisk is RackFiles {
   }
 
   fn names(self, campus: Path, site: Str) -> RackFiles.names {
-    :ok(io.list_names("{campus}/{site}") catch e { return :failed(e) })
+    names = io.list_names("{campus}/{site}") catch e { return :failed(e) }
+    :ok(names.filter(name => not is_known_folder("{campus}/{site}/{name}")))
   }
 
   fn contents(self, campus: Path, site: Str, file: Str) -> RackFiles.contents {
     :ok(io.read("{campus}/{site}/{file}") catch e { return :failed(e) })
   }
+}
+
+// What can't be looked up is taken for a file, so that a rack isn't left out unnoticed. Reading it
+// then says what's wrong.
+fn is_known_folder(path: Path) -> Bool {
+  stat = io.stat(path) catch _ { return false }
+  stat?.kind is some(:folder)
 }
 
 // Why there's no plan at all.
