@@ -20,4 +20,6 @@
 - A port's number may have leading zeros, which aren't printed.
 - A site's folder may be a symbolic link within the campus's folder, and a rack's file may be one within its site's. One that leads further can't be read.
 - A rack's file may list a cable between two other racks, but one end has to be at the file's own site.
-- Runs and problems are in the order of their least port at the picked site, by rack, panel and number. A run's first label is for its lesser end.
+- Runs are in the order of their least port at the picked site, by rack, panel and number. A run's first label is for its lesser end.
+- Problems and unlabeled ports are grouped by the cabling that they're on, and the groups are in that order too.
+- A line is reported once for each rack or port that it names and that isn't there.

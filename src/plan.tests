@@ -65,6 +65,14 @@ test "a reference to a rack that has no file is reported, even on a spare trunk"
   ]
 }
 
+test "a line that names a missing rack at both ends is reported once" {
+  expect plan_for("patch R9.A.1 R9.A.2; patch R8.A.1 R9.A.3").messages() == [
+    "HQ/R1.rack:4: there's no rack R8 at site HQ",
+    "HQ/R1.rack:4: there's no rack R9 at site HQ",
+    "HQ/R1.rack:3: there's no rack R9 at site HQ",
+  ]
+}
+
 test "a port has to be on a panel that its rack lists" {
   plan = plan_for("patch A.1 R2.A.24; patch A.2 R2.A.25; patch C.1 A.3")
   expect plan.texts() == ["HQ.R1.A.1>HQ.R2.A.24", "HQ.R2.A.24>HQ.R1.A.1"]

@@ -64,12 +64,24 @@ fn shape_problems(circuit: Circuit) -> List<Problem> {
 fn bad_references(circuit: Circuit, inventory: Inventory) -> List<Problem> {
   var problems = List<Problem>()
   for cable in circuit.cables {
-    if inventory.check(cable.from, cable.line) is some(problem) { problems.push(problem) }
-    if cable.to == cable.from { continue }
+    if inventory.check(cable.from, cable.line) is some(problem) {
+      problems.push(problem)
+      if is_also_about(problem, cable.to) { continue }
+    }
+
     if inventory.check(cable.to, cable.line) is some(problem) { problems.push(problem) }
   }
 
   problems
+}
+
+// Both ends of a line can name the same missing thing, which is then reported once.
+fn is_also_about(problem: Problem, other: Port) -> Bool {
+  match problem {
+    :missing_rack(port, _) => port.site == other.site and port.rack == other.rack
+    :missing_port(port, _) => port == other
+    :patched_twice(_, _, _) | :looped(_) | :unconfirmed(_, _) | :too_wide(_, _, _) => false
+  }
 }
 
 // Both sites have to list a cable between them. Otherwise one of them would plan without it, and

@@ -77,8 +77,11 @@ fn faults(wires: [Wire], ports: [Address], ends: [Address]) -> List<Text> {
 
   if found.is_empty() and ends.size != 2 { found.push("loop {ids(ports)}") }
   for wire in wires {
+    var missing_racks = Set<(Text, Text)>()
     for port in Set.of([wire.a, wire.b]) {
       if not rack_names(port.site).has(port.rack) {
+        if missing_racks.has((port.site, port.rack)) { continue }
+        missing_racks.add((port.site, port.rack))
         found.push("no_rack {port} {wire.line()}")
       } else if port.number > campuses.panel_size(port.site, port.rack, port.panel) {
         found.push("no_port {port} {wire.line()}")
@@ -129,6 +132,9 @@ fn expect_plan(site: Str, width: Int, expected: Outcome) {
 
   expect runs == expected.runs
   expect plan.unlabeled.map(port => port.id()) == expected.unlabeled
+
+  // Whatever the model says, nobody should have to read the same message twice.
+  expect Set.of(plan.problems.map(problem => "{problem}")).size == plan.problems.size
 
   var problems = plan.problems.map(problem => match problem {
     :patched_twice(port, kind, lines) =>
