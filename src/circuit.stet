@@ -22,21 +22,9 @@ pub data Fork { port: Port, kind: Kind, lines: List<Line> }
 // Returns the circuits that have a port at `site`, in the order of each one's least port there.
 // Lines that list the same kind of cable between the same two ports count as one cable.
 pub fn trace(cables: [Cable], site: Str) -> List<Circuit> {
-  claim every circuit in result {
-    if circuit.shape is :straight(path) { rules.is_whole_run(cables, path) }
-  }
-
-  claim every j in 0..result.size {
-    every i in 0..j { are_apart(result[i], result[j]) }
-  }
-
-  claim every port: Port {
-    every kind: Kind {
-      if port.site == site and rules.is_patched_twice(cables, kind, port) {
-        any circuit in result { circuit.shape.has_fork(port, kind) }
-      }
-    }
-  }
+  claim every circuit in result { circuit.is_true_of(cables) }
+  claim are_apart(result)
+  claim cover(result, cables, site)
 
   wiring = Wiring.of(cables)
   grouping = wiring.group_from(wiring.ports_at(site))
@@ -45,25 +33,21 @@ pub fn trace(cables: [Cable], site: Str) -> List<Circuit> {
   var circuits = List<Circuit>()
   for done, group in groups {
     invariant circuits.size == done
+    invariant every circuit in circuits { circuit.is_true_of(cables) }
     invariant every i in 0..done {
-      wiring.describes(circuits[i].shape, grouping.members.members_of(groups[i]))
+      wiring.are_ports_of(circuits[i].ports, grouping.members.members_of(groups[i]))
     }
 
-    ids = grouping.members.members_of(group)
-    circuits.push(Circuit {
-      ports: ids.map(id => wiring.ports.at(id)).sorted(),
-      cables: cables_of.get(some(group)) else panic("each port came from a cable"),
-      shape: wiring.shape(ids),
-    })
+    own_cables = cables_of.get(some(group)) else panic("each port came from a cable")
+    circuits.push(wiring.circuit(grouping.members.members_of(group), own_cables))
   }
 
   prove every port: Port {
-    every kind: Kind {
-      if port.site == site and rules.is_patched_twice(cables, kind, port) {
-        any circuit in circuits { circuit.shape.has_fork(port, kind) }
-      }
+    if port.site == site and rules.has_cable(cables, port) {
+      any circuit in circuits { circuit.ports.has(port) }
     }
   } by {
+    cabled_port_has_id(wiring, port)
     prove wiring.ports.find(port) is some(id)
       and grouping.members.owner_of(id) is some(group)
       and groups.has(group)
@@ -71,14 +55,48 @@ pub fn trace(cables: [Cable], site: Str) -> List<Circuit> {
       and wiring.ports.at(id) == port
   }
 
+  proof cover_what_is_reached(circuits, cables, site)
   circuits
 }
 
-spec fn are_apart(a: Circuit, b: Circuit) -> Bool {
-  if a.shape is :straight(one) and b.shape is :straight(other) {
-    every port in one { not other.has(port) }
-  } else {
-    true
+fn Wiring.circuit(self, ids: [Id<Port>], take cables: List<Cable>) -> Circuit {
+  proved require @is_closed(ids)
+  claim result.is_true_of(@cables) and @are_ports_of(result.ports, ids)
+
+  ports = ids.map(id => @ports.at(id)).sorted()
+  prove @are_ports_of(ports, ids)
+  proof closure_is_real(self, ids, ports)
+  Circuit { ports, cables, shape: @shape(ids) }
+}
+
+pub spec fn Circuit.is_true_of(self, cables: [Cable]) -> Bool {
+  rules.is_closed(cables, @ports)
+    and (if @shape is :straight(path) {
+      rules.is_whole_run(cables, path) and every port in path { @ports.has(port) }
+    } else {
+      true
+    })
+    and every port in @ports {
+      every kind: Kind {
+        if rules.is_patched_twice(cables, kind, port) { @shape.has_fork(port, kind) }
+      }
+    }
+}
+
+pub spec fn are_apart(circuits: [Circuit]) -> Bool {
+  every j in 0..circuits.size {
+    every i in 0..j {
+      every port in circuits[i].ports { not circuits[j].ports.has(port) }
+    }
+  }
+}
+
+// The circuits have every port that the site's cables lead to.
+pub spec fn cover(circuits: [Circuit], cables: [Cable], site: Str) -> Bool {
+  every port: Port {
+    if rules.has_cable(cables, port) and rules.is_reached(cables, site, port) {
+      any circuit in circuits { circuit.ports.has(port) }
+    }
   }
 }
 

@@ -32,14 +32,8 @@ pub fn Plan.new(racks: [Rack], site: Str, width: Width) -> Plan {
   spec listed = racks.flat_map(rack => rack.cables)
   claim every run in result.runs { rules.is_labeled_end_to_end(listed, run) }
 
-  // **Reported.** Every port at the site that's patched twice is among the problems.
-  claim every port: Port {
-    every kind: Kind {
-      if port.site == site and rules.is_patched_twice(listed, kind, port) {
-        rules.reports_twice(result.problems, port, kind)
-      }
-    }
-  }
+  // **Reported.**
+  claim rules.reports_every_fork(listed, site, result.problems)
 
   inventory = Inventory(racks)
   var plan = Plan {}
@@ -64,6 +58,12 @@ pub fn Plan.new(racks: [Rack], site: Str, width: Width) -> Plan {
   }
 
   proof ids_differ(plan.runs)
+  prove every port: Port {
+    every kind: Kind {
+      if rules.is_patched_twice(listed, kind, port) { rules.has_cable(listed, port) }
+    }
+  }
+
   plan
 }
 

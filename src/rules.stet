@@ -33,6 +33,27 @@ pub spec fn connects(cables: [Cable], kind: Kind, a: Port, b: Port) -> Bool {
   }
 }
 
+// No cable leads from one of these ports to a port that isn't among them.
+pub spec fn is_closed(cables: [Cable], ports: [Port]) -> Bool {
+  every cable in cables { ports.has(cable.from) == ports.has(cable.to) }
+}
+
+// The two ports can't be parted without cutting a cable, so cables lead from one to the other.
+pub spec fn are_connected(cables: [Cable], a: Port, b: Port) -> Bool {
+  every side: List<Port> {
+    if is_closed(cables, side) { side.has(a) == side.has(b) }
+  }
+}
+
+// The port is at the site, or cables lead to it from there.
+pub spec fn is_reached(cables: [Cable], site: Str, port: Port) -> Bool {
+  any start: Port { start.site == site and are_connected(cables, start, port) }
+}
+
+pub spec fn has_cable(cables: [Cable], port: Port) -> Bool {
+  any cable in cables { cable.from == port or cable.to == port }
+}
+
 // Two cables of this kind lead from the port to different places, so it's in two runs.
 pub spec fn is_patched_twice(cables: [Cable], kind: Kind, port: Port) -> Bool {
   any a: Port {
@@ -84,5 +105,16 @@ pub spec fn has_unique_ids(runs: [Run]) -> Bool {
 pub spec fn reports_twice(problems: [Problem], port: Port, kind: Kind) -> Bool {
   any problem in problems {
     problem is :patched_twice(reported, side, _) and reported == port and side == kind
+  }
+}
+
+// Every port that's patched twice is reported, if it's at the site or cables lead to it from there.
+pub spec fn reports_every_fork(cables: [Cable], site: Str, problems: [Problem]) -> Bool {
+  every port: Port {
+    every kind: Kind {
+      if is_reached(cables, site, port) and is_patched_twice(cables, kind, port) {
+        reports_twice(problems, port, kind)
+      }
+    }
   }
 }

@@ -19,6 +19,13 @@ spec fn Wiring.describes(self, shape: Shape, ids: [Id<Port>]) -> Bool {
     }
 }
 
+// The ports are just those that have these ids.
+spec fn Wiring.are_ports_of(self, ports: [Port], ids: [Id<Port>]) -> Bool {
+  every port: Port {
+    ports.has(port) == (@ports.find(port) is some(id) and ids.has(id))
+  }
+}
+
 spec fn is_mutual(links: Links) -> Bool {
   every a: Id<Port> {
     every b: Id<Port> { links.has(a, b) == links.has(b, a) }
@@ -111,4 +118,56 @@ proof fn path_stays_inside(wiring: Wiring, ids: [Id<Port>], path: [Id<Port>]) {
 proof fn run_reverses(cables: [Cable], ports: [Port]) {
   require rules.is_whole_run(cables, ports)
   claim rules.is_whole_run(cables, ports.reversed())
+}
+
+proof fn cable_is_linked(wiring: Wiring, cable: Cable) {
+  require wiring.cables.has(cable)
+  claim wiring.ports.find(cable.from) is some(from)
+    and wiring.ports.find(cable.to) is some(to)
+    and wiring.are_linked(from, to)
+    and wiring.are_linked(to, from)
+
+  prove rules.connects(wiring.cables, cable.kind, cable.from, cable.to)
+  prove wiring.connects(cable.kind, cable.from, cable.to)
+}
+
+proof fn cabled_port_has_id(wiring: Wiring, port: Port) {
+  require rules.has_cable(wiring.cables, port)
+  claim wiring.ports.find(port) is not none
+
+  prove every cable in wiring.cables {
+    wiring.ports.find(cable.from) is not none and wiring.ports.find(cable.to) is not none
+  } by {
+    cable_is_linked(wiring, cable)
+  }
+}
+
+proof fn closure_is_real(wiring: Wiring, ids: [Id<Port>], ports: [Port]) {
+  require wiring.is_closed(ids), wiring.are_ports_of(ports, ids)
+  claim rules.is_closed(wiring.cables, ports)
+
+  prove every cable in wiring.cables { ports.has(cable.from) == ports.has(cable.to) } by {
+    cable_is_linked(wiring, cable)
+  }
+}
+
+proof fn cover_what_is_reached(circuits: [Circuit], cables: [Cable], site: Str) {
+  require every circuit in circuits { rules.is_closed(cables, circuit.ports) }
+  require every port: Port {
+    if port.site == site and rules.has_cable(cables, port) {
+      any circuit in circuits { circuit.ports.has(port) }
+    }
+  }
+
+  claim cover(circuits, cables, site)
+  prove every start: Port {
+    every port: Port {
+      if rules.has_cable(cables, port) and rules.are_connected(cables, start, port) {
+        rules.has_cable(cables, start)
+      }
+    }
+  } by {
+    spec alone: List<Port> = [start]
+    prove rules.has_cable(cables, start) or rules.is_closed(cables, alone)
+  }
 }
