@@ -70,13 +70,20 @@ pub spec fn is_end(cables: [Cable], port: Port) -> Bool {
   }
 }
 
-// Cables join these ports one after another, from one end to a different one, and none of the ports
-// is patched twice.
+// These are the only ports among `ports` that are ends.
+pub spec fn ends_only_at(cables: [Cable], ports: [Port], first: Port, last: Port) -> Bool {
+  every port in ports { port == first or port == last or not is_end(cables, port) }
+}
+
+// Cables join these ports one after another, from one end to a different one, and lead to no other
+// port. None of the ports is patched twice.
 pub spec fn is_whole_run(cables: [Cable], ports: [Port]) -> Bool {
   ports.size >= 2
     and ports[0] != ports[ports.size - 1]
     and is_end(cables, ports[0])
     and is_end(cables, ports[ports.size - 1])
+    and ends_only_at(cables, ports, ports[0], ports[ports.size - 1])
+    and is_closed(cables, ports)
     and (every i in 1..ports.size {
       any kind: Kind { connects(cables, kind, ports[i - 1], ports[i]) }
     })

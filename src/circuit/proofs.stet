@@ -87,6 +87,29 @@ spec fn Wiring.is_path(self, path: [Id<Port>]) -> Bool {
   every i in 1..path.size { @are_linked(path[i - 1], path[i]) }
 }
 
+// The walk came to its port number `i` by one kind of cable, and left by the other.
+spec fn Wiring.passes_through(self, path: [Id<Port>], i: Int) -> Bool {
+  0 < i < path.size - 1
+    and ((@patches.has(path[i], path[i - 1]) and @trunks.has(path[i], path[i + 1]))
+      or (@trunks.has(path[i], path[i - 1]) and @patches.has(path[i], path[i + 1])))
+}
+
+// The walk goes from an end, through both sides of each port on the way, to an end.
+spec fn Wiring.is_walk(self, path: [Id<Port>]) -> Bool {
+  path.size >= 1
+    and @is_path(path)
+    and @is_end(path[0])
+    and @is_end(path[path.size - 1])
+    and (every i in 1..path.size - 1 { @passes_through(path, i) })
+    and (path.size > 1 or every far: Id<Port> { not @are_linked(path[0], far) })
+}
+
+spec fn Wiring.has_no_fork(self, ids: [Id<Port>]) -> Bool {
+  every id in ids {
+    every kind: Kind { not @is_fork(id, kind) }
+  }
+}
+
 spec fn Wiring.is_closed(self, ids: [Id<Port>]) -> Bool {
   every id in ids {
     @ports.has(id) and every far: Id<Port> {
@@ -96,8 +119,17 @@ spec fn Wiring.is_closed(self, ids: [Id<Port>]) -> Bool {
 }
 
 proof fn end_is_real(wiring: Wiring, id: Id<Port>) {
-  require wiring.ports.has(id), wiring.is_end(id)
-  claim rules.is_end(wiring.cables, wiring.ports.at(id))
+  require wiring.ports.has(id)
+  claim rules.is_end(wiring.cables, wiring.ports.at(id)) == wiring.is_end(id)
+
+  prove every kind: Kind {
+    every far: Id<Port> {
+      if wiring.has_link(kind, id, far) {
+        wiring.ports.has(far)
+          and rules.connects(wiring.cables, kind, wiring.ports.at(id), wiring.ports.at(far))
+      }
+    }
+  }
 }
 
 proof fn link_is_real(wiring: Wiring, a: Id<Port>, b: Id<Port>) {
@@ -115,9 +147,80 @@ proof fn path_stays_inside(wiring: Wiring, ids: [Id<Port>], path: [Id<Port>]) {
   if path.size > 1 { path_stays_inside(wiring, ids, path[..path.size - 1]) }
 }
 
+// Where there's no fork, the only cables at a walk's ports are those that it took.
+proof fn walk_is_closed(wiring: Wiring, steps: [Id<Port>]) {
+  require wiring.is_walk(steps),
+    wiring.has_no_fork(steps),
+    every id in steps { wiring.ports.has(id) }
+  claim wiring.is_closed(steps)
+
+  prove every i in 0..steps.size {
+    every far: Id<Port> {
+      if wiring.are_linked(steps[i], far) {
+        (i > 0 and far == steps[i - 1]) or (i < steps.size - 1 and far == steps[i + 1])
+      }
+    }
+  } by {
+    prove not wiring.is_fork(steps[i], :patch) and not wiring.is_fork(steps[i], :trunk)
+    if i == 0 {
+      prove wiring.are_linked(steps[0], steps[1])
+    } else if i == steps.size - 1 {
+      prove wiring.are_linked(steps[i], steps[i - 1])
+    } else {
+      prove wiring.passes_through(steps, i)
+    }
+  }
+}
+
+// What holds of a walk's ids holds of the cables that were listed.
+proof fn walk_is_real(wiring: Wiring, steps: [Id<Port>], path: [Port]) {
+  require wiring.is_walk(steps), wiring.has_no_fork(steps), path.size == steps.size
+  require every i, id in steps { wiring.ports.has(id) and path[i] == wiring.ports.at(id) }
+  claim wiring.are_ports_of(path, steps) and rules.is_closed(wiring.cables, path)
+  claim rules.ends_only_at(wiring.cables, path, path[0], path[path.size - 1])
+  claim path[0] == path[path.size - 1] or rules.is_whole_run(wiring.cables, path)
+
+  prove wiring.are_ports_of(path, steps)
+
+  walk_is_closed(wiring, steps)
+  closure_is_real(wiring, steps, path)
+  prove every i in 0..path.size {
+    rules.is_end(wiring.cables, path[i]) == (i == 0 or i == path.size - 1)
+  } by {
+    end_is_real(wiring, steps[i])
+    prove i == 0 or i == path.size - 1 or wiring.passes_through(steps, i)
+  }
+
+  prove every i in 1..path.size {
+    any kind: Kind { rules.connects(wiring.cables, kind, path[i - 1], path[i]) }
+  } by {
+    link_is_real(wiring, steps[i - 1], steps[i])
+  }
+
+  prove every i in 0..path.size {
+    every kind: Kind { not rules.is_patched_twice(wiring.cables, kind, path[i]) }
+  } by {
+    fork_is_real(wiring, steps[i], kind)
+  }
+}
+
+proof fn fork_is_real(wiring: Wiring, id: Id<Port>, kind: Kind) {
+  require wiring.ports.has(id)
+  claim rules.is_patched_twice(wiring.cables, kind, wiring.ports.at(id)) == wiring.is_fork(id, kind)
+
+  prove every far: Id<Port> {
+    if wiring.has_link(kind, id, far) {
+      wiring.ports.has(far)
+        and rules.connects(wiring.cables, kind, wiring.ports.at(id), wiring.ports.at(far))
+    }
+  }
+}
+
 proof fn run_reverses(cables: [Cable], ports: [Port]) {
   require rules.is_whole_run(cables, ports)
   claim rules.is_whole_run(cables, ports.reversed())
+
+  prove every port: Port { ports.reversed().has(port) == ports.has(port) }
 }
 
 proof fn cable_is_linked(wiring: Wiring, cable: Cable) {

@@ -15,35 +15,16 @@ fn Wiring.shape(self, ids: [Id<Port>]) -> Shape {
   forks = @forks(ids)
   if not forks.is_empty() { return :forked(forks) }
 
+  prove @has_no_fork(ids)
   start = ids.first_where(id => @free_side(id) is not none) else return :looped
   steps = @follow(start)
   proof path_stays_inside(self, ids, steps)
   path = steps.map(id => @ports.at(id))
   (first, last) = (path[0], path[path.size - 1])
+  proof walk_is_real(self, steps, path)
 
   // A cable from a port to itself sends the path back the way it came.
   if first == last { return :looped }
-
-  // What holds of the ids holds of the cables that were listed, at both ends and at each step.
-  proof end_is_real(self, start)
-
-  // The walk stopped at the other end because it had no cable to go on by.
-  proof end_is_real(self, steps[steps.size - 1])
-  prove every i in 1..path.size {
-    any kind: Kind { rules.connects(@cables, kind, path[i - 1], path[i]) }
-  } by {
-    link_is_real(self, steps[i - 1], steps[i])
-  }
-
-  prove every id in ids {
-    every kind: Kind { not rules.is_patched_twice(@cables, kind, @ports.at(id)) }
-  }
-
-  prove every i in 0..path.size {
-    every kind: Kind { not rules.is_patched_twice(@cables, kind, path[i]) }
-  } by {
-    prove ids.has(steps[i])
-  }
 
   proof run_reverses(@cables, path)
   :straight(if first < last { path } else { path.reversed() })
@@ -74,22 +55,28 @@ fn Wiring.forks(self, ids: [Id<Port>]) -> List<Fork> {
 
 // Returns the kind of cable that a port lacks. A port that lacks one is the end of a run.
 fn Wiring.free_side(self, id: Id<Port>) -> Kind? {
-  claim if result is not none { @is_end(id) }
+  claim (result is not none) == @is_end(id)
+  claim if result is some(kind) {
+    every far: Id<Port> { not @has_link(kind, id, far) }
+  }
 
   Kind.all.first_where(kind => @far_ends(id, kind).is_empty())
 }
 
 // Lists the ports from an end onward. It could go round forever in a circuit that has a fork.
 fn Wiring.follow(self, start: Id<Port>) -> List<Id<Port>> {
-  claim result.size >= 1
-    and result[0] == start
-    and @is_path(result)
-    and @is_end(result[result.size - 1])
+  claim @is_walk(result) and result[0] == start
 
   var path: List<Id<Port>> = [start]
   var at = start, kind = opposite(@free_side(start) else panic("a path starts at an end"))
   while @far_ends(at, kind).first() is some(next) {
     invariant path.size >= 1 and path[0] == start and path[path.size - 1] == at and @is_path(path)
+    invariant every i in 1..path.size - 1 { @passes_through(path, i) }
+    invariant if path.size > 1 {
+      @has_link(opposite(kind), at, path[path.size - 2])
+    } else {
+      every far: Id<Port> { not @has_link(opposite(kind), at, far) }
+    }
 
     path.push(next)
     (at, kind) = (next, opposite(kind))
