@@ -28,7 +28,7 @@ pub fn trace(cables: [Cable], site: Str) -> List<Circuit> {
 
   wiring = Wiring.of(cables)
   grouping = wiring.group_from(wiring.ports_at(site))
-  cables_of = cables.group_by(cable => grouping.members.owner_of(wiring.id_of(cable.from)))
+  cables_of = wiring.cables_by_group(cables, grouping)
   groups = grouping.groups.ids()
   var circuits = List<Circuit>()
   for done, group in groups {
@@ -38,8 +38,12 @@ pub fn trace(cables: [Cable], site: Str) -> List<Circuit> {
       wiring.are_ports_of(circuits[i].ports, grouping.members.members_of(groups[i]))
     }
 
-    own_cables = cables_of.get(some(group)) else panic("each port came from a cable")
-    circuits.push(wiring.circuit(grouping.members.members_of(group), own_cables))
+    own_cables = cables_of.get(group) else panic("each port came from a cable")
+    ids = grouping.members.members_of(group)
+    prove own_cables.has(own_cables[0])
+    prove wiring.ports.find(own_cables[0].from) is some(id) and ids.has(id)
+    prove wiring.is_circuit(ids)
+    circuits.push(wiring.circuit(ids, own_cables))
   }
 
   prove every port: Port {
@@ -60,27 +64,38 @@ pub fn trace(cables: [Cable], site: Str) -> List<Circuit> {
 }
 
 fn Wiring.circuit(self, ids: [Id<Port>], take cables: List<Cable>) -> Circuit {
-  proved require @is_closed(ids)
+  proved require @is_circuit(ids)
+  proved require every cable: Cable {
+    cables.has(cable)
+      == (@cables.has(cable) and @ports.find(cable.from) is some(id) and ids.has(id))
+  }
+
   claim result.is_true_of(@cables) and @are_ports_of(result.ports, ids)
 
   ports = ids.map(id => @ports.at(id)).sorted()
   prove @are_ports_of(ports, ids)
-  proof closure_is_real(self, ids, ports)
-  Circuit { ports, cables, shape: @shape(ids) }
+  proof circuit_is_real(self, ids, ports)
+  Circuit { ports, cables, shape: @shape(ids, proof_only(ports)) }
 }
 
+// Its ports are connected, it has just their cables, and its shape is theirs.
 pub spec fn Circuit.is_true_of(self, cables: [Cable]) -> Bool {
-  rules.is_closed(cables, @ports)
-    and (if @shape is :straight(path) {
-      rules.is_whole_run(cables, path) and every port in path { @ports.has(port) }
-    } else {
-      true
-    })
-    and every port in @ports {
+  rules.is_circuit(cables, @ports) and @shape.is_true_of(cables, @ports) and every cable: Cable {
+    @cables.has(cable) == (cables.has(cable) and @ports.has(cable.from))
+  }
+}
+
+pub spec fn Shape.is_true_of(self, cables: [Cable], ports: [Port]) -> Bool {
+  match self {
+    :straight(path) => rules.is_whole_run(cables, path)
+      and every port: Port { path.has(port) == ports.has(port) }
+    :looped => rules.is_loop(cables, ports)
+    :forked(forks) => forks.size > 0 and every port: Port {
       every kind: Kind {
-        if rules.is_patched_twice(cables, kind, port) { @shape.has_fork(port, kind) }
+        @has_fork(port, kind) == (ports.has(port) and rules.is_patched_twice(cables, kind, port))
       }
     }
+  }
 }
 
 pub spec fn are_apart(circuits: [Circuit]) -> Bool {

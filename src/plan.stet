@@ -44,6 +44,12 @@ pub fn Plan.new(racks: [Rack], site: Str, width: Width) -> Plan {
       any i in 0..done { circuits[i].shape == :straight(run.ports) }
     }
 
+    invariant every j, run in plan.runs {
+      every i in 0..j {
+        every port in plan.runs[i].ports { not run.ports.has(port) }
+      }
+    }
+
     invariant every i in 0..done {
       every port: Port {
         every kind: Kind {
@@ -54,7 +60,17 @@ pub fn Plan.new(racks: [Rack], site: Str, width: Width) -> Plan {
       }
     }
 
+    prove every run in plan.runs {
+      every port in run.ports { not each.ports.has(port) }
+    }
+
     plan.add(each, inventory, width)
+  }
+
+  prove every j, run in plan.runs {
+    every i in 0..j {
+      every port in plan.runs[i].ports { not run.ports.has(port) }
+    }
   }
 
   proof ids_differ(plan.runs)

@@ -75,6 +75,26 @@ pub spec fn ends_only_at(cables: [Cable], ports: [Port], first: Port, last: Port
   every port in ports { port == first or port == last or not is_end(cables, port) }
 }
 
+// Cables lead from each of these ports to all the others, and to no other port.
+pub spec fn is_circuit(cables: [Cable], ports: [Port]) -> Bool {
+  ports.size > 0
+    and is_closed(cables, ports)
+    and every port in ports { are_connected(cables, ports[0], port) }
+}
+
+pub spec fn has_no_fork(cables: [Cable], ports: [Port]) -> Bool {
+  every port in ports {
+    every kind: Kind { not is_patched_twice(cables, kind, port) }
+  }
+}
+
+// The cabling of these ports has no fork, and yet it doesn't have two ends.
+pub spec fn is_loop(cables: [Cable], ports: [Port]) -> Bool {
+  is_circuit(cables, ports) and has_no_fork(cables, ports) and every a in ports {
+    every b in ports { a == b or not is_end(cables, a) or not is_end(cables, b) }
+  }
+}
+
 // Cables join these ports one after another, from one end to a different one, and lead to no other
 // port. None of the ports is patched twice.
 pub spec fn is_whole_run(cables: [Cable], ports: [Port]) -> Bool {
@@ -87,9 +107,7 @@ pub spec fn is_whole_run(cables: [Cable], ports: [Port]) -> Bool {
     and (every i in 1..ports.size {
       any kind: Kind { connects(cables, kind, ports[i - 1], ports[i]) }
     })
-    and every port in ports {
-      every kind: Kind { not is_patched_twice(cables, kind, port) }
-    }
+    and has_no_fork(cables, ports)
 }
 
 // The run's labels are for the two ends of a whole run of these cables.

@@ -9,7 +9,7 @@ type Grouping { groups: IdMap<Group>, members: Groups<Group, Port> }
 
 fn Wiring.group_from(self, starts: [Id<Port>]) -> Grouping {
   proved require every id in starts { @ports.has(id) }
-  claim @is_grouped_by(result)
+  claim @is_grouped_by(result) and @has_connected_groups(result.members)
   claim every id in starts { result.members.owner_of(id) is not none }
 
   var grouping = Grouping { groups: IdMap.new(), members: Groups.new() }
@@ -24,7 +24,9 @@ fn Wiring.group_from(self, starts: [Id<Port>]) -> Grouping {
 fn Wiring.gather(self, start: Id<Port>, edit grouping: Grouping) {
   proved require @ports.has(start)
     and @is_grouped_by(grouping)
+    and @has_connected_groups(grouping.members)
     and grouping.members.owner_of(start) is none
+  claim @has_connected_groups(grouping.members)
   claim @is_grouped_by(grouping) and grouping.members.owner_of(start) is not none
   claim every id: Id<Port> {
     if (old grouping).members.owner_of(id) is not none { grouping.members.owner_of(id) is not none }
@@ -40,6 +42,10 @@ fn Wiring.gather(self, start: Id<Port>, edit grouping: Grouping) {
     invariant every a: Id<Port> {
       grouping.members.owner_of(a) == before.owner_of(a)
         or (before.owner_of(a) is none and grouping.members.owner_of(a) == group)
+    }
+
+    invariant every a: Id<Port> {
+      if grouping.members.owner_of(a) == group { @are_connected(start, a) }
     }
 
     invariant every a in waiting { grouping.members.owner_of(a) == group }
@@ -60,6 +66,10 @@ fn Wiring.gather(self, start: Id<Port>, edit grouping: Grouping) {
           or (before.owner_of(a) is none and grouping.members.owner_of(a) == group)
       }
 
+      invariant every a: Id<Port> {
+        if grouping.members.owner_of(a) == group { @are_connected(start, a) }
+      }
+
       invariant every a in waiting { grouping.members.owner_of(a) == group }
       invariant every a in neighbors[..i] { grouping.members.owner_of(a) == group }
       invariant every a: Id<Port> {
@@ -71,8 +81,38 @@ fn Wiring.gather(self, start: Id<Port>, edit grouping: Grouping) {
       }
 
       if grouping.members.owner_of(far) is not none { continue }
+      proof link_connects(self, start, id, far)
       grouping.members.put(group, far)
       waiting.push(far)
     }
   }
+
+  prove every a: Id<Port> {
+    every b: Id<Port> {
+      if grouping.members.owner_of(a) == group and grouping.members.owner_of(b) == group {
+        @are_connected(a, b)
+      }
+    }
+  } by {
+    both_connect(self, start, a, b)
+  }
+}
+
+// Leaves out the cables whose ports are in no group.
+fn Wiring.cables_by_group(
+  self,
+  cables: [Cable],
+  grouping: Grouping,
+) -> Map<Id<Group>, List<Cable>> {
+  claim @are_sorted_into(cables, grouping, result)
+
+  var sorted = Map<Id<Group>, List<Cable>>()
+  for done, cable in cables {
+    invariant @are_sorted_into(cables[..done], grouping, sorted)
+
+    group = grouping.members.owner_of(@id_of(cable.from)) else continue
+    sorted.get_or_insert(group, []).push(cable)
+  }
+
+  sorted
 }

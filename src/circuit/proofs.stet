@@ -2,23 +2,6 @@
 
 part of circuit
 
-// The shape is true of the circuit that has these ports.
-spec fn Wiring.describes(self, shape: Shape, ids: [Id<Port>]) -> Bool {
-  (if shape is :straight(path) {
-    rules.is_whole_run(@cables, path)
-      and every port in path { @ports.find(port) is some(id) and ids.has(id) }
-  } else {
-    true
-  })
-    and every id in ids {
-      every kind: Kind {
-        if @ports.has(id) and rules.is_patched_twice(@cables, kind, @ports.at(id)) {
-          shape.has_fork(@ports.at(id), kind)
-        }
-      }
-    }
-}
-
 // The ports are just those that have these ids.
 spec fn Wiring.are_ports_of(self, ports: [Port], ids: [Id<Port>]) -> Bool {
   every port: Port {
@@ -64,6 +47,45 @@ spec fn Wiring.is_grouped_by(self, grouping: Grouping) -> Bool {
     every b: Id<Port> {
       if @are_linked(a, b) { grouping.members.owner_of(a) == grouping.members.owner_of(b) }
     }
+  }
+}
+
+// Cables lead from each port that's in a group to all the others in it.
+spec fn Wiring.has_connected_groups(self, members: Groups<Group, Port>) -> Bool {
+  every a: Id<Port> {
+    every b: Id<Port> {
+      if members.owner_of(a) is not none and members.owner_of(a) == members.owner_of(b) {
+        @are_connected(a, b)
+      }
+    }
+  }
+}
+
+// Each group that has a cable has a list of just its own.
+spec fn Wiring.are_sorted_into(
+  self,
+  cables: [Cable],
+  grouping: Grouping,
+  sorted: Map<Id<Group>, List<Cable>>,
+) -> Bool {
+  (every _, own in sorted { own.size > 0 }) and every group: Id<Group> {
+    every cable: Cable {
+      (sorted.get(group) is some(own) and own.has(cable))
+        == (cables.has(cable)
+          and @ports.find(cable.from) is some(id)
+          and grouping.members.owner_of(id) == group)
+    }
+  }
+}
+
+spec fn Wiring.are_connected(self, a: Id<Port>, b: Id<Port>) -> Bool {
+  opaque
+  @ports.has(a) and @ports.has(b) and rules.are_connected(@cables, @ports.at(a), @ports.at(b))
+}
+
+spec fn Wiring.is_circuit(self, ids: [Id<Port>]) -> Bool {
+  ids.size > 0 and @is_closed(ids) and every a in ids {
+    every b in ids { @are_connected(a, b) }
   }
 }
 
@@ -219,8 +241,7 @@ proof fn fork_is_real(wiring: Wiring, id: Id<Port>, kind: Kind) {
 proof fn run_reverses(cables: [Cable], ports: [Port]) {
   require rules.is_whole_run(cables, ports)
   claim rules.is_whole_run(cables, ports.reversed())
-
-  prove every port: Port { ports.reversed().has(port) == ports.has(port) }
+  claim every port: Port { ports.reversed().has(port) == ports.has(port) }
 }
 
 proof fn cable_is_linked(wiring: Wiring, cable: Cable) {
@@ -252,6 +273,28 @@ proof fn closure_is_real(wiring: Wiring, ids: [Id<Port>], ports: [Port]) {
   prove every cable in wiring.cables { ports.has(cable.from) == ports.has(cable.to) } by {
     cable_is_linked(wiring, cable)
   }
+}
+
+proof fn circuit_is_real(wiring: Wiring, ids: [Id<Port>], ports: [Port]) {
+  require wiring.is_circuit(ids), wiring.are_ports_of(ports, ids)
+  claim rules.is_circuit(wiring.cables, ports)
+
+  closure_is_real(wiring, ids, ports)
+  prove ports.has(wiring.ports.at(ids[0]))
+  prove ports.has(ports[0])
+}
+
+proof fn link_connects(wiring: Wiring, start: Id<Port>, a: Id<Port>, b: Id<Port>) {
+  require wiring.are_connected(start, a), wiring.are_linked(a, b)
+  claim wiring.are_connected(start, b)
+
+  link_is_real(wiring, a, b)
+  prove rules.are_connected(wiring.cables, wiring.ports.at(a), wiring.ports.at(b))
+}
+
+proof fn both_connect(wiring: Wiring, start: Id<Port>, a: Id<Port>, b: Id<Port>) {
+  require wiring.are_connected(start, a), wiring.are_connected(start, b)
+  claim wiring.are_connected(a, b)
 }
 
 proof fn cover_what_is_reached(circuits: [Circuit], cables: [Cable], site: Str) {

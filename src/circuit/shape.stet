@@ -2,26 +2,36 @@
 
 part of circuit
 
-fn Wiring.shape(self, ids: [Id<Port>]) -> Shape {
-  proved require @is_closed(ids)
-  claim @describes(result, ids)
+fn Wiring.shape(self, ids: [Id<Port>], ports: ProofOnly<List<Port>>) -> Shape {
+  proved require @is_closed(ids) and @are_ports_of(ports, ids) and rules.is_circuit(@cables, ports)
+  claim result.is_true_of(@cables, ports)
 
   prove every id in ids {
     every kind: Kind {
-      if rules.is_patched_twice(@cables, kind, @ports.at(id)) { @is_fork(id, kind) }
+      rules.is_patched_twice(@cables, kind, @ports.at(id)) == @is_fork(id, kind)
     }
+  } by {
+    fork_is_real(self, id, kind)
+  }
+
+  prove every id in ids { rules.is_end(@cables, @ports.at(id)) == @is_end(id) } by {
+    end_is_real(self, id)
   }
 
   forks = @forks(ids)
   if not forks.is_empty() { return :forked(forks) }
 
-  prove @has_no_fork(ids)
+  prove @has_no_fork(ids) and rules.has_no_fork(@cables, ports)
   start = ids.first_where(id => @free_side(id) is not none) else return :looped
   steps = @follow(start)
   proof path_stays_inside(self, ids, steps)
   path = steps.map(id => @ports.at(id))
   (first, last) = (path[0], path[path.size - 1])
   proof walk_is_real(self, steps, path)
+
+  // No cable leaves the path, so it has the whole circuit.
+  prove ports.has(first) and path.has(first)
+  prove every port: Port { path.has(port) == ports.has(port) }
 
   // A cable from a port to itself sends the path back the way it came.
   if first == last { return :looped }
@@ -38,6 +48,10 @@ fn Wiring.forks(self, ids: [Id<Port>]) -> List<Fork> {
         any fork in result { fork.port == @ports.at(id) and fork.kind == kind }
       }
     }
+  }
+
+  claim every fork in result {
+    any id in ids { fork.port == @ports.at(id) and @is_fork(id, fork.kind) }
   }
 
   var forks = List<Fork>()
