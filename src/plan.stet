@@ -29,16 +29,21 @@ pub fn Plan.new(racks: [Rack], site: Str, width: Width) -> Plan {
 
   // **End to end.** No port on a labeled run is patched twice, and its labels are for its real
   // ends.
-  spec listed = racks.flat_map(rack => rack.cables)
+  spec listed = rules.cables_in(racks)
   claim every run in result.runs { rules.is_labeled_end_to_end(listed, run) }
 
   // **Reported.**
   claim rules.reports_every_fork(listed, site, result.problems)
 
+  // **No false reports.**
+  claim every problem in result.problems { rules.is_true(problem, racks, width) }
+
   inventory = Inventory(racks)
   var plan = Plan {}
   circuits = circuit.trace(racks.flat_map(rack => rack.cables), site)
   for done, each in circuits {
+    invariant every problem in plan.problems { rules.is_true(problem, racks, width) }
+
     // Each run is a different circuit's, and circuits share no port.
     invariant every run in plan.runs {
       any i in 0..done { circuits[i].shape == :straight(run.ports) }
@@ -107,7 +112,11 @@ proof fn ids_differ(runs: [Run]) {
 }
 
 fn Plan.add(edit self, circuit: Circuit, inventory: Inventory, width: Width) {
-  proved require if circuit.shape is :straight(ports) { ports.size >= 2 }
+  proved require circuit.is_true_of(rules.cables_in(inventory.racks))
+  claim every problem in @problems {
+    (old @problems).has(problem) or rules.is_true(problem, inventory.racks, width)
+  }
+
   claim @runs == old @runs
     or (@runs.last() is some(run)
       and @runs == old @runs + [run]

@@ -36,21 +36,44 @@ pub Problem is Shown {
 }
 
 // The size of each panel, by its site and rack, and then by its name.
-pub type Inventory { panels: Map<(Text, Text), Map<Text, PortNumber>> }
+pub type Inventory {
+  panels: Map<(Text, Text), Map<Text, PortNumber>>,
+  pub readonly racks: ProofOnly<List<Rack>>,
+}
+  claim every rack in @racks { @panels.has((rack.site, rack.name)) }
+  claim every place, panels in @panels {
+    any rack in @racks {
+      rack.site == place.0 and rack.name == place.1 and identical(rack.panels, panels)
+    }
+  }
 
 pub fn Inventory.new(racks: [Rack]) -> Inventory {
-  Inventory { panels: Map.of(racks, rack => ((rack.site, rack.name), rack.panels)) }
+  claim identical(result.racks, racks)
+
+  Inventory {
+    panels: Map.of(racks, rack => ((rack.site, rack.name), rack.panels)),
+    racks: proof_only(racks),
+  }
 }
 
 // Returns all that's wrong with a circuit, whatever the label stock.
 pub fn find(circuit: Circuit, inventory: Inventory) -> List<Problem> {
+  proved require circuit.is_true_of(rules.cables_in(inventory.racks))
+  claim are_true(result, inventory.racks)
   claim every port: Port {
     every kind: Kind {
       if circuit.shape.has_fork(port, kind) { rules.reports_twice(result, port, kind) }
     }
   }
 
+  prove are_true(shape_problems(circuit), inventory.racks)
   shape_problems(circuit) + bad_references(circuit, inventory) + unconfirmed(circuit, inventory)
+}
+
+pub spec fn are_true(problems: [Problem], racks: [Rack]) -> Bool {
+  every problem in problems {
+    every width: Int { rules.is_true(problem, racks, width) }
+  }
 }
 
 fn shape_problems(circuit: Circuit) -> List<Problem> {
@@ -62,8 +85,13 @@ fn shape_problems(circuit: Circuit) -> List<Problem> {
 }
 
 fn bad_references(circuit: Circuit, inventory: Inventory) -> List<Problem> {
+  proved require circuit.is_true_of(rules.cables_in(inventory.racks))
+  claim are_true(result, inventory.racks)
+
   var problems = List<Problem>()
   for cable in circuit.cables {
+    invariant are_true(problems, inventory.racks)
+
     if inventory.check(cable.from, cable.line) is some(problem) {
       problems.push(problem)
       if is_also_about(problem, cable.to) { continue }
@@ -87,12 +115,55 @@ fn is_also_about(problem: Problem, other: Port) -> Bool {
 // Both sites have to list a cable between them. Otherwise one of them would plan without it, and
 // the two could print different labels for one port.
 fn unconfirmed(circuit: Circuit, inventory: Inventory) -> List<Problem> {
-  crossings = circuit.cables.filter(cable => cable.from.site != cable.to.site).map(outward)
+  proved require circuit.is_true_of(rules.cables_in(inventory.racks))
+  claim are_true(result, inventory.racks)
+
+  var problems = List<Problem>()
+  for cable in one_sided(circuit.cables) {
+    invariant are_true(problems, inventory.racks)
+
+    // A port that isn't there has been reported as a bad reference.
+    if inventory.check(cable.to, cable.line) is not none { continue }
+    proof is_listed_in_its_circuit(circuit, rules.cables_in(inventory.racks), cable.to.site, cable)
+    problems.push(:unconfirmed(cable.to, cable.line))
+  }
+
+  problems
+}
+
+// Returns the cables that lead to a site which doesn't list them, turned outward.
+fn one_sided(cables: [Cable]) -> List<Cable> {
+  claim every cable in result {
+    (cables.has(cable) or cables.has(Cable { ..cable, from: cable.to, to: cable.from }))
+      and not rules.is_listed_at(cables, cable.to.site, cable)
+  }
+
+  crossings = cables.filter(cable => cable.from.site != cable.to.site).map(outward)
+  prove every cable in cables {
+    cable.from.site == cable.to.site or crossings.has(outward(cable))
+  }
+
+  prove every cable in crossings {
+    cable.from.site == cable.line.site
+      and cable.from.site != cable.to.site
+      and (cables.has(cable) or cables.has(Cable { ..cable, from: cable.to, to: cable.from }))
+  }
+
   listed = Set.of(crossings.map(cable => (cable.kind, cable.from, cable.to)))
-  crossings
-    .filter(cable => not listed.has((cable.kind, cable.to, cable.from)))
-    .filter(cable => inventory.check(cable.to, cable.line) is none)  // The rest are bad references.
-    .map(cable => Problem.unconfirmed(cable.to, cable.line))
+  prove every cable in crossings { listed.has((cable.kind, cable.from, cable.to)) }
+  crossings.filter(cable => not listed.has((cable.kind, cable.to, cable.from)))
+}
+
+// Every line that lists a cable is among those of the cable's circuit.
+proof fn is_listed_in_its_circuit(circuit: Circuit, cables: [Cable], site: Str, cable: Cable) {
+  require circuit.is_true_of(cables), circuit.ports.has(cable.from), circuit.ports.has(cable.to)
+  claim rules.is_listed_at(cables, site, cable) == rules.is_listed_at(circuit.cables, site, cable)
+
+  prove every other in cables {
+    if rules.joins(other, cable.kind, cable.from, cable.to) { circuit.cables.has(other) }
+  }
+
+  prove every other in circuit.cables { cables.has(other) }
 }
 
 // Turns a cable so that it starts at the site that lists it.
@@ -102,6 +173,12 @@ fn outward(cable: Cable) -> Cable {
 }
 
 fn Inventory.check(self, port: Port, line: Line) -> Problem? {
+  claim match result {
+    none => rules.has_port(@racks, port)
+    some(problem) => (problem == :missing_rack(port, line) and not rules.has_rack(@racks, port))
+      or (problem == :missing_port(port, line) and rules.lacks_port(@racks, port))
+  }
+
   panels = @panels.get((port.site, port.rack)) else return :missing_rack(port, line)
   if panels.get(port.panel) is some(size) and port.number <= size { return none }
   :missing_port(port, line)

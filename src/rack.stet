@@ -19,6 +19,7 @@ pub Line is Shown {
 
 // A cable, as one line lists it. The order of its ends means nothing.
 pub data Cable { kind: Kind, from: Port, to: Port, line: Line }
+  where from.site == line.site or to.site == line.site
 
 // `panels` has the number of ports on each panel.
 pub data Rack { site: Name, name: Name, panels: Map<Text, PortNumber>, cables: List<Cable> }

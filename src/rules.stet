@@ -4,7 +4,7 @@ import ./label { Label }
 import ./plan { Run }
 import ./port { Port }
 import ./problem { Problem }
-import ./rack { Cable, Kind }
+import ./rack { Cable, Kind, Line, Rack }
 
 pub spec fn address(port: Port) -> [u8] {
   port.site.bytes + "." + port.rack + "." + port.panel + "." + signed_decimal(port.number)
@@ -25,12 +25,46 @@ pub spec fn fits(run: Run, width: Int) -> Bool {
   run.first.text.size <= width and run.last.text.size <= width
 }
 
+pub spec fn cables_in(racks: [Rack]) -> [Cable] { racks.flat_map(rack => rack.cables) }
+
+pub spec fn is_rack_of(rack: Rack, port: Port) -> Bool {
+  rack.site == port.site and rack.name == port.rack
+}
+
+spec fn has_room_for(rack: Rack, port: Port) -> Bool {
+  rack.panels.get(port.panel) is some(size) and port.number <= size
+}
+
+pub spec fn has_rack(racks: [Rack], port: Port) -> Bool {
+  any rack in racks { is_rack_of(rack, port) }
+}
+
+pub spec fn has_port(racks: [Rack], port: Port) -> Bool {
+  any rack in racks { is_rack_of(rack, port) and has_room_for(rack, port) }
+}
+
+// The port's rack is there, but its panel or its number isn't.
+pub spec fn lacks_port(racks: [Rack], port: Port) -> Bool {
+  any rack in racks { is_rack_of(rack, port) and not has_room_for(rack, port) }
+}
+
+pub spec fn touches(cable: Cable, port: Port) -> Bool { cable.from == port or cable.to == port }
+
+pub spec fn joins(cable: Cable, kind: Kind, a: Port, b: Port) -> Bool {
+  cable.kind == kind
+    and ((cable.from == a and cable.to == b) or (cable.from == b and cable.to == a))
+}
+
+// A file of this site lists the cable too, or is the one that lists it.
+pub spec fn is_listed_at(cables: [Cable], site: Str, cable: Cable) -> Bool {
+  any other in cables {
+    other.line.site == site and joins(other, cable.kind, cable.from, cable.to)
+  }
+}
+
 // Some line lists a cable of this kind between the two ports.
 pub spec fn connects(cables: [Cable], kind: Kind, a: Port, b: Port) -> Bool {
-  any cable in cables {
-    cable.kind == kind
-      and ((cable.from == a and cable.to == b) or (cable.from == b and cable.to == a))
-  }
+  any cable in cables { joins(cable, kind, a, b) }
 }
 
 // No cable leads from one of these ports to a port that isn't among them.
@@ -51,7 +85,7 @@ pub spec fn is_reached(cables: [Cable], site: Str, port: Port) -> Bool {
 }
 
 pub spec fn has_cable(cables: [Cable], port: Port) -> Bool {
-  any cable in cables { cable.from == port or cable.to == port }
+  any cable in cables { touches(cable, port) }
 }
 
 // Two cables of this kind lead from the port to different places, so it's in two runs.
@@ -141,5 +175,31 @@ pub spec fn reports_every_fork(cables: [Cable], site: Str, problems: [Problem]) 
         reports_twice(problems, port, kind)
       }
     }
+  }
+}
+
+pub spec fn label_size(a: Port, b: Port) -> Int { address(a).size + 1 + address(b).size }
+
+spec fn names(cables: [Cable], line: Line, port: Port) -> Bool {
+  any cable in cables { cable.line == line and touches(cable, port) }
+}
+
+// What the problem says is so.
+pub spec fn is_true(problem: Problem, racks: [Rack], width: Int) -> Bool {
+  cables = cables_in(racks)
+  match problem {
+    :patched_twice(port, kind, _) => is_patched_twice(cables, kind, port)
+    :looped(ports) => is_loop(cables, ports)
+    :missing_rack(port, line) => names(cables, line, port) and not has_rack(racks, port)
+    :missing_port(port, line) => names(cables, line, port) and lacks_port(racks, port)
+    :unconfirmed(far, line) => any cable in cables {
+      cable.line == line and touches(cable, far) and not is_listed_at(cables, far.site, cable)
+    }
+    :too_wide(first, last, needed) => first != last
+      and is_end(cables, first)
+      and is_end(cables, last)
+      and are_connected(cables, first, last)
+      and needed == label_size(first, last)
+      and needed > width
   }
 }
