@@ -1,10 +1,12 @@
 // Decides which of a site's runs get labels.
 
+part plan/proofs
+
 import ./circuit { Circuit }
 import ./label { Label, Width }
 import ./port { Port }
 import ./problem { Inventory, Problem }
-import ./rack { Kind, Rack }
+import ./rack { Cable, Kind, Rack }
 import ./rules
 
 // A run of cables, with a label for each of its two ends.
@@ -38,101 +40,45 @@ pub fn Plan.new(racks: [Rack], site: Str, width: Width) -> Plan {
   // **No false reports.**
   claim every problem in result.problems { rules.is_true(problem, racks, width) }
 
+  // **No silence.**
+  claim rules.passes_nothing_over(listed, site, result)
+
   inventory = Inventory(racks)
   var plan = Plan {}
   circuits = circuit.trace(racks.flat_map(rack => rack.cables), site)
   for done, each in circuits {
-    invariant every problem in plan.problems { rules.is_true(problem, racks, width) }
-
-    // Each run is a different circuit's, and circuits share no port.
-    invariant every run in plan.runs {
-      any i in 0..done { circuits[i].shape == :straight(run.ports) }
+    invariant plan.is_sound(racks, width)
+    invariant every i in 0..done { plan.accounts_for(circuits[i]) }
+    invariant every i in done..circuits.size {
+      every port in circuits[i].ports { not plan.lists(port) }
     }
 
-    invariant every j, run in plan.runs {
-      every i in 0..j {
-        every port in plan.runs[i].ports { not run.ports.has(port) }
-      }
-    }
-
-    invariant every i in 0..done {
-      every port: Port {
-        every kind: Kind {
-          if circuits[i].shape.has_fork(port, kind) {
-            rules.reports_twice(plan.problems, port, kind)
-          }
-        }
-      }
-    }
-
-    prove every run in plan.runs {
-      every port in run.ports { not each.ports.has(port) }
-    }
-
+    spec before = plan
     plan.add(each, inventory, width)
-  }
-
-  prove every j, run in plan.runs {
-    every i in 0..j {
-      every port in plan.runs[i].ports { not run.ports.has(port) }
+    prove every i in 0..done { plan.accounts_for(circuits[i]) } by {
+      stays_accounted_for(before, plan, each.ports, circuits[i])
     }
   }
 
   proof ids_differ(plan.runs)
-  prove every port: Port {
-    every kind: Kind {
-      if rules.is_patched_twice(listed, kind, port) { rules.has_cable(listed, port) }
-    }
-  }
-
+  proof nothing_is_left_out(plan, circuits, racks, site, width)
   plan
-}
-
-spec fn is_labeled(run: Run) -> Bool {
-  rules.ends_agree(run)
-    and run.ports.size > 0
-    and run.first.own == run.ports[0]
-    and run.last.own == run.ports[run.ports.size - 1]
-}
-
-proof fn ids_differ(runs: [Run]) {
-  require every run in runs { is_labeled(run) and run.first.own != run.last.own }
-  require every j, run in runs {
-    every i in 0..j {
-      every port in runs[i].ports { not run.ports.has(port) }
-    }
-  }
-
-  claim rules.has_unique_ids(runs)
-  prove every a: Port {
-    every b: Port {
-      if rules.address(a) == rules.address(b) { a == b }
-    }
-  }
 }
 
 fn Plan.add(edit self, circuit: Circuit, inventory: Inventory, width: Width) {
   proved require circuit.is_true_of(rules.cables_in(inventory.racks))
-  claim every problem in @problems {
-    (old @problems).has(problem) or rules.is_true(problem, inventory.racks, width)
-  }
-
-  claim @runs == old @runs
-    or (@runs.last() is some(run)
-      and @runs == old @runs + [run]
-      and is_labeled(run)
-      and rules.fits(run, width)
-      and circuit.shape == :straight(run.ports))
-  claim every port: Port {
-    every kind: Kind {
-      if circuit.shape.has_fork(port, kind) or rules.reports_twice(old @problems, port, kind) {
-        rules.reports_twice(@problems, port, kind)
-      }
-    }
-  }
+  proved require @is_sound(inventory.racks, width)
+    and every port in circuit.ports { not @lists(port) }
+  claim @is_sound(inventory.racks, width)
+  claim @accounts_for(circuit)
+  claim @extends(old self, circuit.ports)
 
   problems = problem.find(circuit, inventory)
-  if not problems.is_empty() { return @refuse(circuit, problems) }
+  if not problems.is_empty() {
+    @refuse(circuit, problems)
+    proof refusal_is_sound(old self, self, circuit, problems, inventory.racks, width)
+    return
+  }
 
   // Fixed cabling that nothing is patched into is spare, and has no cable to put a label on.
   if not circuit.cables.any(cable => cable.kind is :patch) { return }
@@ -141,11 +87,22 @@ fn Plan.add(edit self, circuit: Circuit, inventory: Inventory, width: Width) {
   (first, last) = (ports[0], ports[ports.size - 1])
   run = Run { first: Label(first, last), last: Label(last, first), ports }
   needed = max(run.first.text.size, run.last.text.size)
-  if needed > width { return @refuse(circuit, [:too_wide(first, last, needed)]) }
+  prove circuit.ports.has(first) and circuit.ports.has(last)
+  if needed > width {
+    too_wide: List<Problem> = [:too_wide(first, last, needed)]
+    @refuse(circuit, too_wide)
+    proof refusal_is_sound(old self, self, circuit, too_wide, inventory.racks, width)
+    return
+  }
+
   @runs.push(run)
+  proof run_is_sound(old self, self, circuit, @runs[@runs.size - 1], inventory.racks, width)
 }
 
 fn Plan.refuse(edit self, circuit: Circuit, problems: [Problem]) {
+  claim @runs == old @runs
+  claim @problems == old @problems + problems and @unlabeled == old @unlabeled + circuit.ports
+
   @problems.extend(problems)
   @unlabeled.extend(circuit.ports)
 }

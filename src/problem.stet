@@ -59,20 +59,23 @@ pub fn Inventory.new(racks: [Rack]) -> Inventory {
 // Returns all that's wrong with a circuit, whatever the label stock.
 pub fn find(circuit: Circuit, inventory: Inventory) -> List<Problem> {
   proved require circuit.is_true_of(rules.cables_in(inventory.racks))
-  claim are_true(result, inventory.racks)
+  claim are_true(result, circuit, inventory.racks)
+  claim if result.is_empty() { circuit.shape is :straight(_) }
   claim every port: Port {
     every kind: Kind {
       if circuit.shape.has_fork(port, kind) { rules.reports_twice(result, port, kind) }
     }
   }
 
-  prove are_true(shape_problems(circuit), inventory.racks)
+  prove are_true(shape_problems(circuit), circuit, inventory.racks)
   shape_problems(circuit) + bad_references(circuit, inventory) + unconfirmed(circuit, inventory)
 }
 
-pub spec fn are_true(problems: [Problem], racks: [Rack]) -> Bool {
+// Each is a real problem of the circuit's, whatever the label stock.
+pub spec fn are_true(problems: [Problem], circuit: Circuit, racks: [Rack]) -> Bool {
   every problem in problems {
-    every width: Int { rules.is_true(problem, racks, width) }
+    rules.is_among(problem, circuit.ports)
+      and every width: Int { rules.is_true(problem, racks, width) }
   }
 }
 
@@ -86,11 +89,11 @@ fn shape_problems(circuit: Circuit) -> List<Problem> {
 
 fn bad_references(circuit: Circuit, inventory: Inventory) -> List<Problem> {
   proved require circuit.is_true_of(rules.cables_in(inventory.racks))
-  claim are_true(result, inventory.racks)
+  claim are_true(result, circuit, inventory.racks)
 
   var problems = List<Problem>()
   for cable in circuit.cables {
-    invariant are_true(problems, inventory.racks)
+    invariant are_true(problems, circuit, inventory.racks)
 
     if inventory.check(cable.from, cable.line) is some(problem) {
       problems.push(problem)
@@ -116,11 +119,11 @@ fn is_also_about(problem: Problem, other: Port) -> Bool {
 // the two could print different labels for one port.
 fn unconfirmed(circuit: Circuit, inventory: Inventory) -> List<Problem> {
   proved require circuit.is_true_of(rules.cables_in(inventory.racks))
-  claim are_true(result, inventory.racks)
+  claim are_true(result, circuit, inventory.racks)
 
   var problems = List<Problem>()
   for cable in one_sided(circuit.cables) {
-    invariant are_true(problems, inventory.racks)
+    invariant are_true(problems, circuit, inventory.racks)
 
     // A port that isn't there has been reported as a bad reference.
     if inventory.check(cable.to, cable.line) is not none { continue }

@@ -1,7 +1,7 @@
 // The terms that the claims are written in. None of them calls the code that it judges.
 
 import ./label { Label }
-import ./plan { Run }
+import ./plan { Plan, Run }
 import ./port { Port }
 import ./problem { Problem }
 import ./rack { Cable, Kind, Line, Rack }
@@ -202,4 +202,48 @@ pub spec fn is_true(problem: Problem, racks: [Rack], width: Int) -> Bool {
       and needed == label_size(first, last)
       and needed > width
   }
+}
+
+// The problem names one of these ports.
+pub spec fn is_among(problem: Problem, ports: [Port]) -> Bool {
+  any port in ports { is_about(problem, port) }
+}
+
+pub spec fn is_about(problem: Problem, port: Port) -> Bool {
+  match problem {
+    :looped(ports) => ports.has(port)
+    :patched_twice(named, _, _)
+      | :missing_rack(named, _)
+      | :missing_port(named, _)
+      | :unconfirmed(named, _)
+      | :too_wide(named, _, _) => named == port
+  }
+}
+
+pub spec fn is_on_a_run(runs: [Run], port: Port) -> Bool {
+  any run in runs { run.ports.has(port) }
+}
+
+// A problem names this port, or one that it's connected to.
+pub spec fn is_explained(cables: [Cable], problems: [Problem], port: Port) -> Bool {
+  any problem in problems {
+    any named: Port {
+      is_about(problem, named) and are_connected(cables, port, named)
+    }
+  }
+}
+
+// Each patched port that the site's cables lead to is on a labeled run, or is listed as unlabeled.
+// One that's listed is on no labeled run, and a problem says why.
+pub spec fn passes_nothing_over(cables: [Cable], site: Str, plan: Plan) -> Bool {
+  (every cable in cables {
+    every port: Port {
+      if cable.kind is :patch and touches(cable, port) and is_reached(cables, site, port) {
+        is_on_a_run(plan.runs, port) or plan.unlabeled.has(port)
+      }
+    }
+  })
+    and every port in plan.unlabeled {
+      not is_on_a_run(plan.runs, port) and is_explained(cables, plan.problems, port)
+    }
 }

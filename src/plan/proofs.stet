@@ -1,0 +1,171 @@
+// The terms and lemmas that only the proofs of planning use.
+
+part of plan
+
+spec fn is_labeled(run: Run) -> Bool {
+  rules.ends_agree(run)
+    and run.ports.size > 0
+    and run.first.own == run.ports[0]
+    and run.last.own == run.ports[run.ports.size - 1]
+}
+
+proof fn ids_differ(runs: [Run]) {
+  require every run in runs { is_labeled(run) and run.first.own != run.last.own }
+  require every j, run in runs {
+    every i in 0..j {
+      every port in runs[i].ports { not run.ports.has(port) }
+    }
+  }
+
+  claim rules.has_unique_ids(runs)
+  prove every a: Port {
+    every b: Port {
+      if rules.address(a) == rules.address(b) { a == b }
+    }
+  }
+}
+
+// Each thing that's in the plan belongs there.
+spec fn Plan.is_sound(self, racks: [Rack], width: Int) -> Bool {
+  cables = rules.cables_in(racks)
+  (every run in @runs {
+    is_labeled(run) and rules.fits(run, width) and rules.is_whole_run(cables, run.ports)
+  })
+    and (every problem in @problems { rules.is_true(problem, racks, width) })
+    and (every port in @unlabeled {
+      not rules.is_on_a_run(@runs, port) and rules.is_explained(cables, @problems, port)
+    })
+    and every j, run in @runs {
+      every i in 0..j {
+        every port in @runs[i].ports { not run.ports.has(port) }
+      }
+    }
+}
+
+spec fn Plan.lists(self, port: Port) -> Bool {
+  rules.is_on_a_run(@runs, port) or @unlabeled.has(port)
+}
+
+// The plan has all that it has to say of the circuit.
+spec fn Plan.accounts_for(self, circuit: Circuit) -> Bool {
+  (every port: Port {
+    every kind: Kind {
+      if circuit.shape.has_fork(port, kind) { rules.reports_twice(@problems, port, kind) }
+    }
+  })
+    and every cable in circuit.cables {
+      if cable.kind is :patch {
+        every port in circuit.ports { @lists(port) }
+      }
+    }
+}
+
+// Nothing has been lost, and only these ports have been added.
+spec fn Plan.extends(self, before: Plan, ports: [Port]) -> Bool {
+  (every problem in before.problems { @problems.has(problem) }) and every port: Port {
+    if before.lists(port) { @lists(port) } else { ports.has(port) or not @lists(port) }
+  }
+}
+
+proof fn stays_accounted_for(before: Plan, after: Plan, ports: [Port], circuit: Circuit) {
+  require before.accounts_for(circuit), after.extends(before, ports)
+  claim after.accounts_for(circuit)
+}
+
+proof fn nothing_is_left_out(
+  plan: Plan,
+  circuits: [Circuit],
+  racks: [Rack],
+  site: Str,
+  width: Int,
+) {
+  spec cables = rules.cables_in(racks)
+
+  require plan.is_sound(racks, width), circuit.cover(circuits, cables, site)
+  require every each in circuits { each.is_true_of(cables) and plan.accounts_for(each) }
+
+  claim rules.reports_every_fork(cables, site, plan.problems)
+  claim rules.passes_nothing_over(cables, site, plan)
+
+  prove every port: Port {
+    every kind: Kind {
+      if rules.is_patched_twice(cables, kind, port) { rules.has_cable(cables, port) }
+    }
+  }
+
+  prove every each in circuits {
+    every port in each.ports {
+      every kind: Kind {
+        if rules.is_patched_twice(cables, kind, port) { each.shape.has_fork(port, kind) }
+      }
+    }
+  }
+
+  prove every cable in cables {
+    every port: Port {
+      if cable.kind is :patch
+          and rules.touches(cable, port)
+          and rules.is_reached(cables, site, port) {
+        plan.lists(port)
+      }
+    }
+  } by {
+    prove rules.has_cable(cables, port)
+    prove any each in circuits { each.ports.has(port) and each.cables.has(cable) }
+  }
+}
+
+proof fn is_explained_by(cables: [Cable], problems: [Problem], problem: Problem, ports: [Port]) {
+  require problems.has(problem), rules.is_among(problem, ports), rules.is_circuit(cables, ports)
+  claim every port in ports { rules.is_explained(cables, problems, port) }
+
+  prove every a in ports {
+    every b in ports { rules.are_connected(cables, a, b) }
+  }
+}
+
+proof fn refusal_is_sound(
+  before: Plan,
+  after: Plan,
+  circuit: Circuit,
+  problems: [Problem],
+  racks: [Rack],
+  width: Int,
+) {
+  require before.is_sound(racks, width), rules.is_circuit(rules.cables_in(racks), circuit.ports)
+  require every port in circuit.ports { not before.lists(port) }
+  require problems.size > 0, rules.is_among(problems[0], circuit.ports)
+  require every problem in problems { rules.is_true(problem, racks, width) }
+  require after.runs == before.runs, after.problems == before.problems + problems
+  require after.unlabeled == before.unlabeled + circuit.ports
+  claim after.is_sound(racks, width) and after.extends(before, circuit.ports)
+  claim every port in circuit.ports { after.lists(port) }
+  claim every problem in problems { after.problems.has(problem) }
+
+  prove every problem in before.problems { after.problems.has(problem) }
+
+  is_explained_by(rules.cables_in(racks), after.problems, problems[0], circuit.ports)
+}
+
+proof fn run_is_sound(
+  before: Plan,
+  after: Plan,
+  circuit: Circuit,
+  run: Run,
+  racks: [Rack],
+  width: Int,
+) {
+  require before.is_sound(racks, width), circuit.is_true_of(rules.cables_in(racks))
+  require every port in circuit.ports { not before.lists(port) }
+  require circuit.shape == :straight(run.ports), is_labeled(run), rules.fits(run, width)
+  require after.runs == before.runs + [run]
+  require after.problems == before.problems, after.unlabeled == before.unlabeled
+  claim after.is_sound(racks, width) and after.extends(before, circuit.ports)
+  claim every port in circuit.ports { after.lists(port) }
+
+  prove after.runs.has(run) and every each in before.runs { after.runs.has(each) }
+  prove every port: Port {
+    rules.is_on_a_run(after.runs, port)
+      == (rules.is_on_a_run(before.runs, port) or circuit.ports.has(port))
+  }
+}
