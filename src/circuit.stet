@@ -64,7 +64,7 @@ pub fn trace(cables: [Cable], site: Str) -> List<Circuit> {
 }
 
 fn Wiring.circuit(self, ids: [Id<Port>], take cables: List<Cable>) -> Circuit {
-  proved require @is_circuit(ids)
+  proved require @is_circuit(ids) and cables.size > 0
   proved require every cable: Cable {
     cables.has(cable)
       == (@cables.has(cable) and @ports.find(cable.from) is some(id) and ids.has(id))
@@ -74,6 +74,7 @@ fn Wiring.circuit(self, ids: [Id<Port>], take cables: List<Cable>) -> Circuit {
 
   ports = ids.map(id => @ports.at(id)).sorted()
   prove @are_ports_of(ports, ids)
+  prove cables.has(cables[0])
   proof circuit_is_real(self, ids, ports)
   Circuit { ports, cables, shape: @shape(ids, proof_only(ports)) }
 }

@@ -33,9 +33,12 @@ pub fn Plan.new(racks: [Rack], site: Str, width: Width) -> Plan {
   // ends.
   spec listed = rules.cables_in(racks)
   claim every run in result.runs { rules.is_labeled_end_to_end(listed, run) }
+  claim every run in result.runs { rules.has_confirmed_cables(racks, run.ports) }
 
   // **Reported.**
   claim rules.reports_every_fork(listed, site, result.problems)
+  claim rules.reports_every_loop(listed, site, result.problems)
+  claim rules.reports_every_missing_rack(racks, site, result.problems)
 
   // **No false reports.**
   claim every problem in result.problems { rules.is_true(problem, racks, width) }
@@ -48,15 +51,15 @@ pub fn Plan.new(racks: [Rack], site: Str, width: Width) -> Plan {
   circuits = circuit.trace(racks.flat_map(rack => rack.cables), site)
   for done, each in circuits {
     invariant plan.is_sound(racks, width)
-    invariant every i in 0..done { plan.accounts_for(circuits[i]) }
+    invariant every i in 0..done { plan.accounts_for(circuits[i], racks) }
     invariant every i in done..circuits.size {
       every port in circuits[i].ports { not plan.lists(port) }
     }
 
     spec before = plan
     plan.add(each, inventory, width)
-    prove every i in 0..done { plan.accounts_for(circuits[i]) } by {
-      stays_accounted_for(before, plan, each.ports, circuits[i])
+    prove every i in 0..done { plan.accounts_for(circuits[i], racks) } by {
+      stays_accounted_for(before, plan, each.ports, circuits[i], racks)
     }
   }
 
@@ -70,7 +73,7 @@ fn Plan.add(edit self, circuit: Circuit, inventory: Inventory, width: Width) {
   proved require @is_sound(inventory.racks, width)
     and every port in circuit.ports { not @lists(port) }
   claim @is_sound(inventory.racks, width)
-  claim @accounts_for(circuit)
+  claim @accounts_for(circuit, inventory.racks)
   claim @extends(old self, circuit.ports)
 
   problems = problem.find(circuit, inventory)

@@ -60,15 +60,24 @@ pub fn Inventory.new(racks: [Rack]) -> Inventory {
 pub fn find(circuit: Circuit, inventory: Inventory) -> List<Problem> {
   proved require circuit.is_true_of(rules.cables_in(inventory.racks))
   claim are_true(result, circuit, inventory.racks)
-  claim if result.is_empty() { circuit.shape is :straight(_) }
-  claim every port: Port {
-    every kind: Kind {
-      if circuit.shape.has_fork(port, kind) { rules.reports_twice(result, port, kind) }
-    }
+  claim are_all_reported(result, circuit, inventory.racks)
+  claim if result.is_empty() {
+    circuit.shape is :straight(_) and rules.has_confirmed_cables(inventory.racks, circuit.ports)
   }
 
   prove are_true(shape_problems(circuit), circuit, inventory.racks)
   shape_problems(circuit) + bad_references(circuit, inventory) + unconfirmed(circuit, inventory)
+}
+
+// The circuit's forks, its loop and its missing racks are among the problems.
+pub spec fn are_all_reported(problems: [Problem], circuit: Circuit, racks: [Rack]) -> Bool {
+  (every port: Port {
+    every kind: Kind {
+      if circuit.shape.has_fork(port, kind) { rules.reports_twice(problems, port, kind) }
+    }
+  })
+    and (circuit.shape is not :looped or problems.has(:looped(circuit.ports)))
+    and every cable in circuit.cables { rules.reports_missing_racks(racks, cable, problems) }
 }
 
 // Each is a real problem of the circuit's, whatever the label stock.
@@ -90,10 +99,24 @@ fn shape_problems(circuit: Circuit) -> List<Problem> {
 fn bad_references(circuit: Circuit, inventory: Inventory) -> List<Problem> {
   proved require circuit.is_true_of(rules.cables_in(inventory.racks))
   claim are_true(result, circuit, inventory.racks)
+  claim every cable in circuit.cables {
+    rules.reports_missing_racks(inventory.racks, cable, result)
+  }
+
+  claim if result.is_empty() {
+    every cable in circuit.cables { inventory.has_both_ports(cable) }
+  }
 
   var problems = List<Problem>()
-  for cable in circuit.cables {
+  for done, cable in circuit.cables {
     invariant are_true(problems, circuit, inventory.racks)
+    invariant every earlier in circuit.cables[..done] {
+      rules.reports_missing_racks(inventory.racks, earlier, problems)
+    }
+
+    invariant if problems.is_empty() {
+      every earlier in circuit.cables[..done] { inventory.has_both_ports(earlier) }
+    }
 
     if inventory.check(cable.from, cable.line) is some(problem) {
       problems.push(problem)
@@ -104,6 +127,24 @@ fn bad_references(circuit: Circuit, inventory: Inventory) -> List<Problem> {
   }
 
   problems
+}
+
+spec fn Inventory.has(self, port: Port) -> Bool {
+  @panels.get((port.site, port.rack)) is some(panels)
+    and panels.get(port.panel) is some(size)
+    and port.number <= size
+}
+
+spec fn Inventory.has_both_ports(self, cable: Cable) -> Bool {
+  @has(cable.from)
+    and @has(cable.to)
+    and rules.has_port(@racks, cable.from)
+    and rules.has_port(@racks, cable.to)
+}
+
+spec fn is_listed_at_both(cables: [Cable], cable: Cable) -> Bool {
+  rules.is_listed_at(cables, cable.from.site, cable)
+    and rules.is_listed_at(cables, cable.to.site, cable)
 }
 
 // Both ends of a line can name the same missing thing, which is then reported once.
@@ -120,10 +161,15 @@ fn is_also_about(problem: Problem, other: Port) -> Bool {
 fn unconfirmed(circuit: Circuit, inventory: Inventory) -> List<Problem> {
   proved require circuit.is_true_of(rules.cables_in(inventory.racks))
   claim are_true(result, circuit, inventory.racks)
+  claim if result.is_empty() and every cable in circuit.cables { inventory.has_both_ports(cable) } {
+    every cable in circuit.cables { is_listed_at_both(rules.cables_in(inventory.racks), cable) }
+  }
 
   var problems = List<Problem>()
-  for cable in one_sided(circuit.cables) {
+  suspects = one_sided(circuit.cables)
+  for done, cable in suspects {
     invariant are_true(problems, circuit, inventory.racks)
+    invariant if problems.is_empty() and done > 0 { not inventory.has(suspects[0].to) }
 
     // A port that isn't there has been reported as a bad reference.
     if inventory.check(cable.to, cable.line) is not none { continue }
@@ -141,6 +187,10 @@ fn one_sided(cables: [Cable]) -> List<Cable> {
       and not rules.is_listed_at(cables, cable.to.site, cable)
   }
 
+  claim if result.is_empty() {
+    every cable in cables { is_listed_at_both(cables, cable) }
+  }
+
   crossings = cables.filter(cable => cable.from.site != cable.to.site).map(outward)
   prove every cable in cables {
     cable.from.site == cable.to.site or crossings.has(outward(cable))
@@ -154,6 +204,12 @@ fn one_sided(cables: [Cable]) -> List<Cable> {
 
   listed = Set.of(crossings.map(cable => (cable.kind, cable.from, cable.to)))
   prove every cable in crossings { listed.has((cable.kind, cable.from, cable.to)) }
+  prove every cable in crossings {
+    if listed.has((cable.kind, cable.to, cable.from)) {
+      rules.is_listed_at(cables, cable.to.site, cable)
+    }
+  }
+
   crossings.filter(cable => not listed.has((cable.kind, cable.to, cable.from)))
 }
 
@@ -176,6 +232,7 @@ fn outward(cable: Cable) -> Cable {
 }
 
 fn Inventory.check(self, port: Port, line: Line) -> Problem? {
+  claim (result is none) == @has(port)
   claim match result {
     none => rules.has_port(@racks, port)
     some(problem) => (problem == :missing_rack(port, line) and not rules.has_rack(@racks, port))

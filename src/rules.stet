@@ -112,6 +112,7 @@ pub spec fn ends_only_at(cables: [Cable], ports: [Port], first: Port, last: Port
 // Cables lead from each of these ports to all the others, and to no other port.
 pub spec fn is_circuit(cables: [Cable], ports: [Port]) -> Bool {
   ports.size > 0
+    and (any cable in cables { ports.has(cable.from) })
     and is_closed(cables, ports)
     and every port in ports { are_connected(cables, ports[0], port) }
 }
@@ -175,6 +176,55 @@ pub spec fn reports_every_fork(cables: [Cable], site: Str, problems: [Problem]) 
         reports_twice(problems, port, kind)
       }
     }
+  }
+}
+
+pub spec fn reports_loop(problems: [Problem], port: Port) -> Bool {
+  any problem in problems { problem is :looped(ports) and ports.has(port) }
+}
+
+pub spec fn reports_every_loop(cables: [Cable], site: Str, problems: [Problem]) -> Bool {
+  every ports: List<Port> {
+    if is_loop(cables, ports) and is_reached(cables, site, ports[0]) {
+      reports_loop(problems, ports[0])
+    }
+  }
+}
+
+pub spec fn reports_no_rack(problems: [Problem], port: Port, line: Line) -> Bool {
+  any problem in problems {
+    problem is :missing_rack(named, at)
+      and named.site == port.site
+      and named.rack == port.rack
+      and at == line
+  }
+}
+
+// If the cable's line names a rack that isn't there, the line is reported.
+pub spec fn reports_missing_racks(racks: [Rack], cable: Cable, problems: [Problem]) -> Bool {
+  (has_rack(racks, cable.from) or reports_no_rack(problems, cable.from, cable.line))
+    and (has_rack(racks, cable.to) or reports_no_rack(problems, cable.to, cable.line))
+}
+
+pub spec fn reports_every_missing_rack(racks: [Rack], site: Str, problems: [Problem]) -> Bool {
+  every cable in cables_in(racks) {
+    if is_reached(cables_in(racks), site, cable.from) {
+      reports_missing_racks(racks, cable, problems)
+    }
+  }
+}
+
+// Both of the cable's ports are there, and the site of each one lists it.
+pub spec fn is_confirmed(racks: [Rack], cable: Cable) -> Bool {
+  has_port(racks, cable.from)
+    and has_port(racks, cable.to)
+    and is_listed_at(cables_in(racks), cable.from.site, cable)
+    and is_listed_at(cables_in(racks), cable.to.site, cable)
+}
+
+pub spec fn has_confirmed_cables(racks: [Rack], ports: [Port]) -> Bool {
+  every cable in cables_in(racks) {
+    if ports.has(cable.from) { is_confirmed(racks, cable) }
   }
 }
 

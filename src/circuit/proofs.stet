@@ -277,6 +277,7 @@ proof fn closure_is_real(wiring: Wiring, ids: [Id<Port>], ports: [Port]) {
 
 proof fn circuit_is_real(wiring: Wiring, ids: [Id<Port>], ports: [Port]) {
   require wiring.is_circuit(ids), wiring.are_ports_of(ports, ids)
+  require any cable in wiring.cables { ports.has(cable.from) }
   claim rules.is_circuit(wiring.cables, ports)
 
   closure_is_real(wiring, ids, ports)

@@ -29,7 +29,10 @@ proof fn ids_differ(runs: [Run]) {
 spec fn Plan.is_sound(self, racks: [Rack], width: Int) -> Bool {
   cables = rules.cables_in(racks)
   (every run in @runs {
-    is_labeled(run) and rules.fits(run, width) and rules.is_whole_run(cables, run.ports)
+    is_labeled(run)
+      and rules.fits(run, width)
+      and rules.is_whole_run(cables, run.ports)
+      and rules.has_confirmed_cables(racks, run.ports)
   })
     and (every problem in @problems { rules.is_true(problem, racks, width) })
     and (every port in @unlabeled {
@@ -47,17 +50,12 @@ spec fn Plan.lists(self, port: Port) -> Bool {
 }
 
 // The plan has all that it has to say of the circuit.
-spec fn Plan.accounts_for(self, circuit: Circuit) -> Bool {
-  (every port: Port {
-    every kind: Kind {
-      if circuit.shape.has_fork(port, kind) { rules.reports_twice(@problems, port, kind) }
+spec fn Plan.accounts_for(self, circuit: Circuit, racks: [Rack]) -> Bool {
+  problem.are_all_reported(@problems, circuit, racks) and every cable in circuit.cables {
+    if cable.kind is :patch {
+      every port in circuit.ports { @lists(port) }
     }
-  })
-    and every cable in circuit.cables {
-      if cable.kind is :patch {
-        every port in circuit.ports { @lists(port) }
-      }
-    }
+  }
 }
 
 // Nothing has been lost, and only these ports have been added.
@@ -67,9 +65,15 @@ spec fn Plan.extends(self, before: Plan, ports: [Port]) -> Bool {
   }
 }
 
-proof fn stays_accounted_for(before: Plan, after: Plan, ports: [Port], circuit: Circuit) {
-  require before.accounts_for(circuit), after.extends(before, ports)
-  claim after.accounts_for(circuit)
+proof fn stays_accounted_for(
+  before: Plan,
+  after: Plan,
+  ports: [Port],
+  circuit: Circuit,
+  racks: [Rack],
+) {
+  require before.accounts_for(circuit, racks), after.extends(before, ports)
+  claim after.accounts_for(circuit, racks)
 }
 
 proof fn nothing_is_left_out(
@@ -82,9 +86,11 @@ proof fn nothing_is_left_out(
   spec cables = rules.cables_in(racks)
 
   require plan.is_sound(racks, width), circuit.cover(circuits, cables, site)
-  require every each in circuits { each.is_true_of(cables) and plan.accounts_for(each) }
+  require every each in circuits { each.is_true_of(cables) and plan.accounts_for(each, racks) }
 
   claim rules.reports_every_fork(cables, site, plan.problems)
+  claim rules.reports_every_loop(cables, site, plan.problems)
+  claim rules.reports_every_missing_rack(racks, site, plan.problems)
   claim rules.passes_nothing_over(cables, site, plan)
 
   prove every port: Port {
@@ -99,6 +105,33 @@ proof fn nothing_is_left_out(
         if rules.is_patched_twice(cables, kind, port) { each.shape.has_fork(port, kind) }
       }
     }
+  }
+
+  prove every ports: List<Port> {
+    if rules.is_loop(cables, ports) and rules.is_reached(cables, site, ports[0]) {
+      rules.reports_loop(plan.problems, ports[0])
+    }
+  } by {
+    circuit_port_has_cable(cables, ports, ports[0])
+    prove any each in circuits { each.ports.has(ports[0]) }
+    if circuits.first_where(each => each.ports.has(ports[0])) is some(each) {
+      prove each.is_true_of(cables) and plan.accounts_for(each, racks)
+      prove ports.has(ports[0]) and each.ports.has(ports[0])
+      prove rules.are_connected(cables, each.ports[0], ports[0])
+      prove ports.has(each.ports[0])
+      prove every port in each.ports { ports.has(port) }
+      is_traced_as_loop(cables, ports, each)
+      prove plan.problems.has(:looped(each.ports))
+    }
+  }
+
+  prove every cable in cables {
+    if rules.is_reached(cables, site, cable.from) {
+      rules.reports_missing_racks(racks, cable, plan.problems)
+    }
+  } by {
+    prove rules.has_cable(cables, cable.from)
+    prove any each in circuits { each.cables.has(cable) }
   }
 
   prove every cable in cables {
@@ -158,7 +191,7 @@ proof fn run_is_sound(
   require before.is_sound(racks, width), circuit.is_true_of(rules.cables_in(racks))
   require every port in circuit.ports { not before.lists(port) }
   require circuit.shape == :straight(run.ports), is_labeled(run), rules.fits(run, width)
-  require after.runs == before.runs + [run]
+  require rules.has_confirmed_cables(racks, circuit.ports), after.runs == before.runs + [run]
   require after.problems == before.problems, after.unlabeled == before.unlabeled
   claim after.is_sound(racks, width) and after.extends(before, circuit.ports)
   claim every port in circuit.ports { after.lists(port) }
@@ -168,4 +201,22 @@ proof fn run_is_sound(
     rules.is_on_a_run(after.runs, port)
       == (rules.is_on_a_run(before.runs, port) or circuit.ports.has(port))
   }
+}
+
+proof fn circuit_port_has_cable(cables: [Cable], ports: [Port], port: Port) {
+  require rules.is_circuit(cables, ports), ports.has(port)
+  claim rules.has_cable(cables, port)
+
+  spec alone: List<Port> = [port]
+  prove rules.has_cable(cables, port) or rules.is_closed(cables, alone)
+  prove every other in ports { rules.are_connected(cables, port, other) }
+}
+
+proof fn is_traced_as_loop(cables: [Cable], ports: [Port], circuit: Circuit) {
+  require rules.is_loop(cables, ports), circuit.is_true_of(cables)
+  require every port in circuit.ports { ports.has(port) }
+  claim circuit.shape is :looped
+
+  if circuit.shape is :forked(forks) { prove circuit.shape.has_fork(forks[0].port, forks[0].kind) }
+  if circuit.shape is :straight(path) { prove path.has(path[0]) and path.has(path[path.size - 1]) }
 }
