@@ -1,6 +1,6 @@
 // Decides which of a site's runs get labels.
 
-part plan/proofs
+part plan/proofs, plan/good_runs
 
 import ./circuit { Circuit }
 import ./label { Label, Width }
@@ -46,6 +46,9 @@ pub fn Plan.new(racks: [Rack], site: Str, width: Width) -> Plan {
   // **No silence.**
   claim rules.passes_nothing_over(listed, site, result)
 
+  // **Every good run gets its labels.**
+  claim rules.labels_every_good_run(racks, site, width, result.runs)
+
   inventory = Inventory(racks)
   var plan = Plan {}
   circuits = circuit.trace(racks.flat_map(rack => rack.cables), site)
@@ -65,6 +68,7 @@ pub fn Plan.new(racks: [Rack], site: Str, width: Width) -> Plan {
 
   proof ids_differ(plan.runs)
   proof nothing_is_left_out(plan, circuits, racks, site, width)
+  proof good_runs_are_labeled(plan, racks, site, width)
   plan
 }
 

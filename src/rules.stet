@@ -297,3 +297,26 @@ pub spec fn passes_nothing_over(cables: [Cable], site: Str, plan: Plan) -> Bool 
       not is_on_a_run(plan.runs, port) and is_explained(cables, plan.problems, port)
     }
 }
+
+// These ports are a whole run that has a patch cable, and nothing is wrong with it.
+pub spec fn is_good_run(racks: [Rack], width: Int, ports: [Port]) -> Bool {
+  is_whole_run(cables_in(racks), ports)
+    and (any cable in cables_in(racks) { cable.kind is :patch and ports.has(cable.from) })
+    and has_confirmed_cables(racks, ports)
+    and (every port in ports { not lacks_port(racks, port) })
+    and label_size(ports[0], ports[ports.size - 1]) <= width
+}
+
+pub spec fn has_labels_for(runs: [Run], a: Port, b: Port) -> Bool {
+  any run in runs {
+    (run.first.own == a and run.last.own == b) or (run.first.own == b and run.last.own == a)
+  }
+}
+
+pub spec fn labels_every_good_run(racks: [Rack], site: Str, width: Int, runs: [Run]) -> Bool {
+  every ports: List<Port> {
+    if is_good_run(racks, width, ports) and any port in ports { port.site == site } {
+      has_labels_for(runs, ports[0], ports[ports.size - 1])
+    }
+  }
+}
