@@ -1,5 +1,7 @@
 // The address of a port on the campus, which is also the identifier on its label.
 
+import ./format
+
 // The name of a site, a rack or a panel. It's ASCII, so that each byte takes one place on a label,
 // and it has no dot, so that an identifier can only be read one way.
 pub type Name = Text where is_name(it)
@@ -21,6 +23,8 @@ export fn Port.id(self) -> Text { "{@site}.{@rack}.{@panel}.{@number}" }
 // Reads `PANEL.PORT`, `RACK.PANEL.PORT` or `SITE.RACK.PANEL.PORT`. The parts that are left out are
 // `site` and `rack`.
 pub fn parse(text: Str, site: Name, rack: Name) -> Port? {
+  claim if result is some(port) { format.spells(text, port, site, rack) }
+
   match text.split('.').list() {
     [panel, number] => from_parts(site, rack, panel, number)
     [other_rack, panel, number] => from_parts(site, other_rack, panel, number)

@@ -1,6 +1,7 @@
 // Reads the text of one rack's file.
 
 import printf
+import ./format
 import ./port { Name, Port, PortNumber }
 
 // A port has room for one cable of each kind, and a run passes through it from one to the other.
@@ -59,8 +60,15 @@ pub const extension = ".rack"
 // A bad line isn't skipped, since the cable that it was meant to list could change where a run
 // ends.
 pub fn parse(text: Str, site: Name, name: Name) -> Rack {
+  claim if succeeds {
+    result.site == site and result.name == name and format.is_rack_in(result, text)
+  }
+
   var rack = Rack { site, name, panels: Map(), cables: [] }
   for index, content in lines_of(text) {
+    invariant rack.site == site and rack.name == name
+    invariant format.is_rack_on(rack, format.lines_in(text)[..index])
+
     line = Line { site, rack: name, number: index + 1 }
     rack.add_line(content, line) catch mistake { fail BadLine { line, mistake } }
   }
@@ -70,10 +78,26 @@ pub fn parse(text: Str, site: Name, name: Name) -> Rack {
 
 // A CR by itself ends a line too. Otherwise a comment would hide every cable that came after it.
 fn lines_of(text: Str) -> List<Text> {
-  text.replace("\r\n", "\n").replace("\r", "\n").lines().map(line => line)
+  claim result == format.lines_in(text)
+
+  body = text.trim_prefix("\u{feff}")
+  body.replace("\r\n", "\n").replace("\r", "\n").split('\n').map(line => line)
 }
 
 fn Rack.add_line(edit self, content: Str, line: Line) fails Mistake {
+  spec words = format.words_in(content)
+  claim @site == old @site and @name == old @name
+  claim if succeeds { format.takes_in(self, words, line.number) }
+  claim every cable in old @cables { @cables.has(cable) }
+  claim every cable in @cables {
+    (old @cables).has(cable) or (cable.line == line and format.lists_cable(words, cable))
+  }
+
+  claim every name, size in old @panels { @panels.get(name) == size }
+  claim every name, size in @panels {
+    (old @panels).get(name) == size or format.lists_panel(words, name, size)
+  }
+
   (code, _) = content.cut('#')
   match code.words().list() {
     [] => {}
