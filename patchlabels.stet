@@ -7,6 +7,7 @@ import system
 import ./src/campus { LoadError, OnDisk, RackFiles }
 import ./src/label { Width }
 import ./src/plan { Plan }
+import ./src/rack { Rack }
 import ./src/rules
 
 // Lists the sites in a campus's folder, in order.
@@ -29,6 +30,14 @@ export fn plan_site(folder: Str, site: Str, width: Width) waits -> Plan fails Lo
   // **Every label fits.**
   claim if succeeds {
     every run in result.runs { rules.fits(run, width) }
+  }
+
+  // **True of the files.** The labels are for the real ends of every good run, and all else is
+  // reported, going by the rack files of each site that the picked one's cables lead to.
+  claim if succeeds {
+    any racks: List<Rack> {
+      campus.are_racks_for(racks, site) and rules.is_plan_for(result, racks, site, width)
+    }
   }
 
   with RackFiles = OnDisk {} { campus.plan_site(system.any_path(folder), site, width) }

@@ -1,10 +1,13 @@
 // Loads rack files from a campus's folder, where each is at SITE/RACK.rack.
 
+part campus/reads
+
 import io
 import printf
+import ./format
 import ./label { Width }
 import ./plan { Plan }
-import ./port { Name }
+import ./port { Name, Port }
 import ./rack { Rack }
 import ./rules
 
@@ -67,11 +70,15 @@ pub LoadError is Shown {
 }
 
 pub fn sites(campus: Path) -> List<Name> fails LoadError {
-  match RackFiles.folders(campus) {
-    :ok(names) => names.filter_map(name => Name.of(name))
-    :failed(e) => fail unreadable(e)
-    :timed_out | :canceled | :malformed => fail :interrupted
+  claim if succeeds {
+    any list_folders(_) returned folders {
+      every name: Name {
+        if folders.has(name) { result.has(name) }
+      }
+    }
   }
+
+  list_folders(campus).filter_map(name => Name.of(name))
 }
 
 // Reads the site's racks, and then those of each other site that its runs lead to.
@@ -81,33 +88,80 @@ pub fn plan_site(campus: Path, site: Str, width: Width) -> Plan fails LoadError 
     every run in result.runs { rules.ends_agree(run) and rules.fits(run, width) }
   }
 
+  claim if succeeds {
+    any racks: List<Rack> {
+      are_racks_for(racks, site) and rules.is_plan_for(result, racks, site, width)
+    }
+  }
+
   // The name is looked for in the listing, since a disk that ignores case would open the folder
   // under any spelling, and each spelling would give its ports other identifiers.
   var unread = sites(campus)
+  spec all = unread
   var wanted = unread.filter(name => name == site)
   if wanted.is_empty() { fail :unknown_site(site) }
 
   var racks = List<Rack>()
   loop {
-    for name in wanted { racks.append(load_site(campus, name)) }
+    invariant every rack in racks { was_read(rack) and has_whole_site(racks, rack.site) }
+    invariant has_whole_site(racks, site) or any name in wanted { name == site }
+    invariant every name in all { unread.has(name) or has_whole_site(racks, name) }
+
+    spec before = racks
+    racks.append(load_sites(campus, wanted))
+    prove every name: Text {
+      if has_whole_site(before, name) { has_whole_site(racks, name) }
+    }
+
+    prove every name in wanted { has_whole_site(racks, name) }
+    prove every rack in racks { was_read(rack) and has_whole_site(racks, rack.site) }
     unread.retain(name => not wanted.has(name))
+    prove every name in all { unread.has(name) or has_whole_site(racks, name) }
 
     // A run that leads to an unread site has no labels yet, since its racks there are missing.
     plan = Plan(racks, site, width)
     reached = Set.of(plan.unlabeled.map(port => port.site))
     wanted = unread.filter(name => reached.has(name))
-    if wanted.is_empty() { return plan }
+    if wanted.is_empty() {
+      prove every port in plan.unlabeled { not unread.has(port.site) }
+      prove are_racks_for(racks, site) and rules.is_plan_for(plan, racks, site, width)
+      return plan
+    }
   }
 }
 
-fn load_site(campus: Path, site: Name) -> List<Rack> fails LoadError {
-  files = match RackFiles.names(campus, site) {
-    :ok(names) => names.filter(looks_like_rack_file)
-    :failed(e) => fail unreadable(e)
-    :timed_out | :canceled | :malformed => fail :interrupted
+fn load_sites(campus: Path, names: [Name]) -> List<Rack> fails LoadError {
+  claim if succeeds {
+    (every name in names { has_whole_site(result, name) })
+      and every rack in result { was_read(rack) and names.has(rack.site) }
   }
 
-  files.map(file => load_rack(campus, site, file))
+  var racks = List<Rack>()
+  for done, name in names {
+    invariant every earlier in names[..done] { has_whole_site(racks, earlier) }
+    invariant every rack in racks { was_read(rack) and names.has(rack.site) }
+
+    racks.append(load_site(campus, name))
+  }
+
+  racks
+}
+
+fn load_site(campus: Path, site: Name) -> List<Rack> fails LoadError {
+  claim if succeeds {
+    has_whole_site(result, site) and every rack in result { was_read(rack) and rack.site == site }
+  }
+
+  files = list_files(campus, site)
+  var racks = List<Rack>()
+  for done, file in files {
+    invariant has_each_file(racks, site, files[..done])
+    invariant every rack in racks { was_read(rack) and rack.site == site }
+
+    if looks_like_rack_file(file) { racks.push(load_rack(campus, site, file)) }
+  }
+
+  racks
 }
 
 // Editors and file managers leave hidden files beside the real ones. A name such as R1.RACK counts,
@@ -117,19 +171,58 @@ fn looks_like_rack_file(file: Str) -> Bool {
 }
 
 fn load_rack(campus: Path, site: Name, file: Str) -> Rack fails LoadError {
+  claim if succeeds { is_file_of(result, site, file) and was_read(result) }
+
   name = rack_name(file) else fail :bad_file_name(site, file)
 
   // Only a comment can hold anything but ASCII, so its encoding doesn't matter.
-  text = match RackFiles.contents(campus, site, file) {
-    :ok(bytes) => bytes.utf8_lossy()
-    :failed(e) => fail unreadable(e)
-    :timed_out | :canceled | :malformed => fail :interrupted
-  }
-
+  text = read_file(campus, site, file).utf8_lossy()
   rack.parse(text, site, name) catch e { fail :bad_line(e) }
 }
 
 fn rack_name(file: Str) -> Name? { Name.of(try file.strip_suffix(rack.extension)) }
+
+// The claims name these three in place of the port's operations, whose calls an export's claim
+// can't see. So each claims to give the port's own answer.
+fn list_folders(campus: Path) -> List<Text> fails LoadError {
+  claim if succeeds {
+    any RackFiles.folders(from) returned :ok(names) { from == campus and names == result }
+  }
+
+  match RackFiles.folders(campus) {
+    :ok(names) => names
+    :failed(e) => fail unreadable(e)
+    :timed_out | :canceled | :malformed => fail :interrupted
+  }
+}
+
+fn list_files(campus: Path, site: Str) -> List<Text> fails LoadError {
+  claim if succeeds {
+    any RackFiles.names(from, listed) returned :ok(names) {
+      from == campus and listed == site and names == result
+    }
+  }
+
+  match RackFiles.names(campus, site) {
+    :ok(names) => names
+    :failed(e) => fail unreadable(e)
+    :timed_out | :canceled | :malformed => fail :interrupted
+  }
+}
+
+fn read_file(campus: Path, site: Str, file: Str) -> List<u8> fails LoadError {
+  claim if succeeds {
+    any RackFiles.contents(from, folder, name) returned :ok(bytes) {
+      from == campus and folder == site and name == file and bytes == result
+    }
+  }
+
+  match RackFiles.contents(campus, site, file) {
+    :ok(bytes) => bytes
+    :failed(e) => fail unreadable(e)
+    :timed_out | :canceled | :malformed => fail :interrupted
+  }
+}
 
 fn unreadable(error: io.Error) -> LoadError {
   if error.reason is :canceled { :interrupted } else { :unreadable(error.path, "{error.reason}") }

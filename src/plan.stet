@@ -28,26 +28,10 @@ pub data Plan {
 pub fn Plan.new(racks: [Rack], site: Str, width: Width) -> Plan {
   claim every run in result.runs { rules.ends_agree(run) and rules.fits(run, width) }
   claim rules.has_unique_ids(result.runs)
+  claim rules.is_plan_for(result, racks, site, width)
 
-  // **End to end.** No port on a labeled run is patched twice, and its labels are for its real
-  // ends.
-  spec listed = rules.cables_in(racks)
-  claim every run in result.runs { rules.is_labeled_end_to_end(listed, run) }
-  claim every run in result.runs { rules.has_confirmed_cables(racks, run.ports) }
-
-  // **Reported.**
-  claim rules.reports_every_fork(listed, site, result.problems)
-  claim rules.reports_every_loop(listed, site, result.problems)
-  claim rules.reports_every_missing_rack(racks, site, result.problems)
-
-  // **No false reports.**
-  claim every problem in result.problems { rules.is_true(problem, racks, width) }
-
-  // **No silence.**
-  claim rules.passes_nothing_over(listed, site, result)
-
-  // **Every good run gets its labels.**
-  claim rules.labels_every_good_run(racks, site, width, result.runs)
+  // Loading relies on this, to learn which other sites it has to read.
+  claim rules.lists_ports_without_racks(racks, site, result.unlabeled)
 
   inventory = Inventory(racks)
   var plan = Plan {}

@@ -320,3 +320,27 @@ pub spec fn labels_every_good_run(racks: [Rack], site: Str, width: Int, runs: [R
     }
   }
 }
+
+// A port that the site's cables lead to is listed as unlabeled if its rack isn't there.
+pub spec fn lists_ports_without_racks(racks: [Rack], site: Str, unlabeled: [Port]) -> Bool {
+  every port: Port {
+    if has_cable(cables_in(racks), port) and is_reached(cables_in(racks), site, port) {
+      has_rack(racks, port) or unlabeled.has(port)
+    }
+  }
+}
+
+// All that's proved of a site's plan, given the racks that it was made from.
+pub spec fn is_plan_for(plan: Plan, racks: [Rack], site: Str, width: Int) -> Bool {
+  opaque
+  cables = cables_in(racks)
+  (every run in plan.runs {
+    is_labeled_end_to_end(cables, run) and has_confirmed_cables(racks, run.ports)
+  })
+    and labels_every_good_run(racks, site, width, plan.runs)
+    and passes_nothing_over(cables, site, plan)
+    and reports_every_fork(cables, site, plan.problems)
+    and reports_every_loop(cables, site, plan.problems)
+    and reports_every_missing_rack(racks, site, plan.problems)
+    and every problem in plan.problems { is_true(problem, racks, width) }
+}

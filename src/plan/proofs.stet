@@ -52,7 +52,7 @@ spec fn Plan.lists(self, port: Port) -> Bool {
 // The plan has all that it has to say of the circuit.
 spec fn Plan.accounts_for(self, circuit: Circuit, racks: [Rack]) -> Bool {
   problem.are_all_reported(@problems, circuit, racks) and every cable in circuit.cables {
-    if cable.kind is :patch {
+    if cable.kind is :patch or not rules.is_confirmed(racks, cable) {
       every port in circuit.ports { @lists(port) }
     }
   }
@@ -92,6 +92,21 @@ proof fn nothing_is_left_out(
   claim rules.reports_every_loop(cables, site, plan.problems)
   claim rules.reports_every_missing_rack(racks, site, plan.problems)
   claim rules.passes_nothing_over(cables, site, plan)
+  claim rules.lists_ports_without_racks(racks, site, plan.unlabeled)
+
+  prove every cable in cables {
+    every port: Port {
+      if rules.touches(cable, port)
+          and rules.is_reached(cables, site, port)
+          and not rules.has_rack(racks, port) {
+        plan.unlabeled.has(port)
+      }
+    }
+  } by {
+    prove rules.has_cable(cables, port) and not rules.is_confirmed(racks, cable)
+    prove any each in circuits { each.ports.has(port) and each.cables.has(cable) }
+    prove plan.lists(port)
+  }
 
   prove every port: Port {
     every kind: Kind {

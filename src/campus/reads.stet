@@ -1,0 +1,44 @@
+// Ties racks to what has been read from the campus's folder, in terms for the claims.
+
+part of campus
+
+// The racks are those in the files of the picked site, and of each site that its cables lead to.
+// None of them is made up or left out.
+pub spec fn are_racks_for(racks: [Rack], site: Str) -> Bool {
+  (every rack in racks { was_read(rack) and has_whole_site(racks, rack.site) })
+    and has_whole_site(racks, site)
+    and any list_folders(_) returned folders { has_sites_reached(racks, site, folders) }
+}
+
+spec fn has_sites_reached(racks: [Rack], site: Str, folders: [Text]) -> Bool {
+  cables = rules.cables_in(racks)
+  every port: Port {
+    if rules.has_cable(cables, port)
+        and rules.is_reached(cables, site, port)
+        and folders.has(port.site) {
+      has_whole_site(racks, port.site)
+    }
+  }
+}
+
+spec fn was_read(rack: Rack) -> Bool {
+  any read_file(_, site, file) returned bytes {
+    is_file_of(rack, site, file) and format.is_rack_in(rack, bytes.utf8_lossy())
+  }
+}
+
+spec fn has_whole_site(racks: [Rack], site: Str) -> Bool {
+  any list_files(_, listed) returned files { listed == site and has_each_file(racks, site, files) }
+}
+
+spec fn has_each_file(racks: [Rack], site: Str, files: [Text]) -> Bool {
+  every file in files {
+    if file.ends_with(".rack") and not file.starts_with(".") {
+      any rack in racks { is_file_of(rack, site, file) }
+    }
+  }
+}
+
+spec fn is_file_of(rack: Rack, site: Str, file: Str) -> Bool {
+  site == rack.site and file == rack.name.bytes + ".rack"
+}
