@@ -26,6 +26,7 @@ pub data Plan {
 }
 
 pub fn Plan.new(racks: [Rack], site: Str, width: Width) -> Plan {
+  claim terminates
   claim every run in result.runs { rules.ends_agree(run) and rules.fits(run, width) }
   claim rules.has_unique_ids(result.runs)
   claim rules.is_plan_for(result, racks, site, width)

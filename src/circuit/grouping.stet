@@ -36,7 +36,10 @@ fn Wiring.gather(self, start: Id<Port>, edit grouping: Grouping) {
   group = grouping.groups.add(Group {})
   grouping.members.put(group, start)
   var waiting: List<Id<Port>> = [start]
+  spec var unseen = @ports.by_id.ids()
   while waiting.pop() is some(id) {
+    decreases waiting.size + unseen.size
+    invariant @has_every_loose_port(unseen, grouping)
     invariant grouping.members.joins(grouping.groups, @ports.by_id)
     invariant grouping.members.owner_of(start) == group
     invariant every a: Id<Port> {
@@ -58,7 +61,9 @@ fn Wiring.gather(self, start: Id<Port>, edit grouping: Grouping) {
     }
 
     neighbors = @far_ends(id, :patch) + @far_ends(id, :trunk)
+    spec work = waiting.size + unseen.size
     for i, far in neighbors {
+      invariant waiting.size + unseen.size <= work and @has_every_loose_port(unseen, grouping)
       invariant grouping.members.joins(grouping.groups, @ports.by_id)
       invariant grouping.members.owner_of(start) == group and grouping.members.owner_of(id) == group
       invariant every a: Id<Port> {
@@ -82,6 +87,8 @@ fn Wiring.gather(self, start: Id<Port>, edit grouping: Grouping) {
 
       if grouping.members.owner_of(far) is not none { continue }
       proof link_connects(self, start, id, far)
+      prove unseen.has(far)
+      spec unseen = unseen.filter(other => other != far)
       grouping.members.put(group, far)
       waiting.push(far)
     }

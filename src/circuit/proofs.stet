@@ -78,6 +78,13 @@ spec fn Wiring.are_sorted_into(
   }
 }
 
+// The list has every port that's in no group yet.
+spec fn Wiring.has_every_loose_port(self, ids: [Id<Port>], grouping: Grouping) -> Bool {
+  every id: Id<Port> {
+    if @ports.has(id) and grouping.members.owner_of(id) is none { ids.has(id) }
+  }
+}
+
 spec fn Wiring.are_connected(self, a: Id<Port>, b: Id<Port>) -> Bool {
   opaque
   @ports.has(a) and @ports.has(b) and rules.are_connected(@cables, @ports.at(a), @ports.at(b))
@@ -317,4 +324,59 @@ proof fn cover_what_is_reached(circuits: [Circuit], cables: [Cable], site: Str) 
     spec alone: List<Port> = [start]
     prove rules.has_cable(cables, start) or rules.is_closed(cables, alone)
   }
+}
+
+// The front or the back of a port.
+type Side = (Id<Port>, Kind)
+
+spec fn sides_of(ids: [Id<Port>]) -> List<Side> {
+  claim every id in ids {
+    every kind: Kind { result.has((id, kind)) }
+  }
+
+  ids.map(id => (id, Kind.patch)) + ids.map(id => (id, Kind.trunk))
+}
+
+// A walk began at this side, or else came to the port's other side from one that it has used.
+spec fn Wiring.was_led_to(self, unused: [Side], first: Side, side: Side) -> Bool {
+  side == first or any from: Id<Port> {
+    @has_link(opposite(side.1), side.0, from) and not unused.has((from, opposite(side.1)))
+  }
+}
+
+// Only one cable leads to each side, so a walk could only come back to one by repeating an earlier
+// step, and no cable leads to the first.
+proof fn next_side_is_unused(
+  wiring: Wiring,
+  ids: [Id<Port>],
+  before: [Side],
+  after: [Side],
+  first: Side,
+  at: Id<Port>,
+  kind: Kind,
+  next: Id<Port>,
+) {
+  require wiring.is_closed(ids),
+    wiring.has_no_fork(ids),
+    ids.has(at),
+    wiring.has_link(kind, at, next)
+  require every far: Id<Port> { not wiring.has_link(opposite(first.1), first.0, far) }
+  require before.has((at, kind)), wiring.was_led_to(before, first, (at, kind))
+  require every id in ids {
+    every side: Kind {
+      before.has((id, side)) or wiring.was_led_to(before, first, (id, side))
+    }
+  }
+
+  require every side: Side { after.has(side) == (before.has(side) and side != (at, kind)) }
+  claim ids.has(next) and after.has((next, opposite(kind)))
+  claim wiring.was_led_to(after, first, (next, opposite(kind)))
+  claim every id in ids {
+    every side: Kind {
+      after.has((id, side)) or wiring.was_led_to(after, first, (id, side))
+    }
+  }
+
+  prove ids.has(next) and wiring.has_link(kind, next, at) and not wiring.is_fork(next, kind)
+  prove not wiring.was_led_to(before, first, (next, opposite(kind)))
 }

@@ -23,7 +23,7 @@ fn Wiring.shape(self, ids: [Id<Port>], ports: ProofOnly<List<Port>>) -> Shape {
 
   prove @has_no_fork(ids) and rules.has_no_fork(@cables, ports)
   start = ids.first_where(id => @free_side(id) is not none) else return :looped
-  steps = @follow(start)
+  steps = @follow(start, proof_only(ids))
   proof path_stays_inside(self, ids, steps)
   path = steps.map(id => @ports.at(id))
   (first, last) = (path[0], path[path.size - 1])
@@ -77,13 +77,27 @@ fn Wiring.free_side(self, id: Id<Port>) -> Kind? {
   Kind.all.first_where(kind => @far_ends(id, kind).is_empty())
 }
 
-// Lists the ports from an end onward. It could go round forever in a circuit that has a fork.
-fn Wiring.follow(self, start: Id<Port>) -> List<Id<Port>> {
+// Lists the ports from an end onward. It could go round forever in a circuit that had a fork.
+fn Wiring.follow(self, start: Id<Port>, ids: ProofOnly<List<Id<Port>>>) -> List<Id<Port>> {
+  proved require ids.has(start) and @is_closed(ids) and @has_no_fork(ids)
   claim @is_walk(result) and result[0] == start
 
   var path: List<Id<Port>> = [start]
   var at = start, kind = opposite(@free_side(start) else panic("a path starts at an end"))
+
+  // It never leaves a port by the same side twice.
+  spec first_side = (start, kind)
+  spec var unused = sides_of(ids)
   while @far_ends(at, kind).first() is some(next) {
+    decreases unused.size
+    invariant ids.has(at) and unused.has((at, kind))
+    invariant @was_led_to(unused, first_side, (at, kind))
+    invariant every id in ids {
+      every side: Kind {
+        unused.has((id, side)) or @was_led_to(unused, first_side, (id, side))
+      }
+    }
+
     invariant path.size >= 1 and path[0] == start and path[path.size - 1] == at and @is_path(path)
     invariant every i in 1..path.size - 1 { @passes_through(path, i) }
     invariant if path.size > 1 {
@@ -92,6 +106,9 @@ fn Wiring.follow(self, start: Id<Port>) -> List<Id<Port>> {
       every far: Id<Port> { not @has_link(opposite(kind), at, far) }
     }
 
+    spec before = unused
+    spec unused = unused.filter(side => side != (at, kind))
+    proof next_side_is_unused(self, ids, before, unused, first_side, at, kind, next)
     path.push(next)
     (at, kind) = (next, opposite(kind))
   }
