@@ -135,6 +135,19 @@ test "a disk that fails gives the whole plan or none" {
   })
 }
 
+test "a disk that fails never makes another site's racks look missing" {
+  write_linked_sites()
+  simulate(() => {
+    plan = plan_site("campus", "EAST", 40) catch e {
+      expect e is :unreadable(_, _) | :interrupted
+      return
+    }
+
+    expect plan.problems.is_empty()
+    expect plan.runs.map(run => run.first.text) == ["EAST.R1.A.1>WEST.R1.A.1"]
+  })
+}
+
 test "a message doesn't pass a file's control characters on to a terminal" {
   (file, text) = each(("R1.rack", "patch \u{1b}[2J A.1"), ("\u{1b}[2J.rack", ""))
   write("HQ/{file}", text)

@@ -1,0 +1,73 @@
+//! Checks the rules about links and folders, on a real disk.
+
+use std::fs;
+use std::os::unix::fs::symlink;
+use std::path::{Path, PathBuf};
+
+use stet_patchlabels::{plan_site, stet, LoadError};
+
+const RACK: &str = "panel A 2\npatch A.1 A.2\n";
+
+/// Makes a campus with the rack HQ/R1, and a site that's outside it. Returns the campus's folder.
+fn campus(name: &str) -> PathBuf {
+    let top = Path::new(env!("CARGO_TARGET_TMPDIR")).join(name);
+    let _ = fs::remove_dir_all(&top);
+    for site in ["campus/HQ", "outside"] {
+        fs::create_dir_all(top.join(site)).unwrap();
+        fs::write(top.join(site).join("R1.rack"), RACK).unwrap();
+    }
+    top.join("campus")
+}
+
+/// Returns the first label of each run, or none if something couldn't be read.
+fn labels(campus: &Path, site: &str) -> Option<Vec<String>> {
+    match stet::block_on(plan_site(campus.to_str().unwrap(), site, 40)) {
+        Ok(plan) => Some(plan.runs.into_iter().map(|run| run.first.text).collect()),
+        Err(stet::Error::Failed(LoadError::Unreadable { .. })) => None,
+        Err(error) => panic!("{error}"),
+    }
+}
+
+#[test]
+fn a_subfolder_is_passed_over_whatever_its_name() {
+    let campus = campus("subfolder");
+    fs::create_dir(campus.join("HQ/old.rack")).unwrap();
+    assert_eq!(labels(&campus, "HQ").unwrap(), ["HQ.R1.A.1>HQ.R1.A.2"]);
+}
+
+#[test]
+fn a_site_may_be_a_link_within_the_campus_and_no_further() {
+    let campus = campus("site-links");
+    symlink("HQ", campus.join("NEAR")).unwrap();
+    symlink("../outside", campus.join("FAR")).unwrap();
+    assert_eq!(
+        labels(&campus, "NEAR").unwrap(),
+        ["NEAR.R1.A.1>NEAR.R1.A.2"]
+    );
+    assert_eq!(labels(&campus, "FAR"), None);
+}
+
+#[test]
+fn a_rack_may_be_a_link_within_its_site() {
+    let campus = campus("rack-link");
+    symlink("R1.rack", campus.join("HQ/R2.rack")).unwrap();
+    assert_eq!(
+        labels(&campus, "HQ").unwrap(),
+        ["HQ.R1.A.1>HQ.R1.A.2", "HQ.R2.A.1>HQ.R2.A.2"]
+    );
+}
+
+#[test]
+fn a_rack_that_links_further_or_to_nothing_stops_the_plan() {
+    for target in [
+        "../HQ/R1.rack",
+        "../../outside/R1.rack",
+        "../../outside",
+        "gone",
+    ] {
+        let campus = campus("bad-rack-link");
+        fs::create_dir(campus.join("LAB")).unwrap();
+        symlink(target, campus.join("LAB/R1.rack")).unwrap();
+        assert_eq!(labels(&campus, "LAB"), None, "{target}");
+    }
+}
