@@ -137,12 +137,7 @@ fn load_sites(campus: Path, names: [Name]) -> List<Rack> fails LoadError {
   }
 
   var racks = List<Rack>()
-  for done, name in names {
-    invariant every earlier in names[..done] { has_whole_site(racks, earlier) }
-    invariant every rack in racks { was_read(rack) and names.has(rack.site) }
-
-    racks.append(load_site(campus, name))
-  }
+  for name in names { racks.append(load_site(campus, name)) }
 
   racks
 }
@@ -156,7 +151,6 @@ fn load_site(campus: Path, site: Name) -> List<Rack> fails LoadError {
   var racks = List<Rack>()
   for done, file in files {
     invariant has_each_file(racks, site, files[..done])
-    invariant every rack in racks { was_read(rack) and rack.site == site }
 
     if looks_like_rack_file(file) { racks.push(load_rack(campus, site, file)) }
   }

@@ -39,16 +39,14 @@ pub fn Plan.new(racks: [Rack], site: Str, width: Width) -> Plan {
   circuits = circuit.trace(racks.flat_map(rack => rack.cables), site)
   for done, each in circuits {
     invariant plan.is_sound(racks, width)
+
+    // The plan says all that it has to of the circuits so far, and nothing of the rest.
     invariant every i in 0..done { plan.accounts_for(circuits[i], racks) }
     invariant every i in done..circuits.size {
       every port in circuits[i].ports { not plan.lists(port) }
     }
 
-    spec before = plan
     plan.add(each, inventory, width)
-    prove every i in 0..done { plan.accounts_for(circuits[i], racks) } by {
-      stays_accounted_for(before, plan, each.ports, circuits[i], racks)
-    }
   }
 
   proof ids_differ(plan.runs)

@@ -108,15 +108,8 @@ fn bad_references(circuit: Circuit, inventory: Inventory) -> List<Problem> {
   }
 
   var problems = List<Problem>()
-  for done, cable in circuit.cables {
+  for cable in circuit.cables {
     invariant are_true(problems, circuit, inventory.racks)
-    invariant every earlier in circuit.cables[..done] {
-      rules.reports_missing_racks(inventory.racks, earlier, problems)
-    }
-
-    invariant if problems.is_empty() {
-      every earlier in circuit.cables[..done] { inventory.has_both_ports(earlier) }
-    }
 
     if inventory.check(cable.from, cable.line) is some(problem) {
       problems.push(problem)
@@ -217,12 +210,6 @@ fn one_sided(cables: [Cable]) -> List<Cable> {
 proof fn is_listed_in_its_circuit(circuit: Circuit, cables: [Cable], site: Str, cable: Cable) {
   require circuit.is_true_of(cables), circuit.ports.has(cable.from), circuit.ports.has(cable.to)
   claim rules.is_listed_at(cables, site, cable) == rules.is_listed_at(circuit.cables, site, cable)
-
-  prove every other in cables {
-    if rules.joins(other, cable.kind, cable.from, cable.to) { circuit.cables.has(other) }
-  }
-
-  prove every other in circuit.cables { cables.has(other) }
 }
 
 // Turns a cable so that it starts at the site that lists it.

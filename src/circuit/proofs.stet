@@ -150,15 +150,6 @@ spec fn Wiring.is_closed(self, ids: [Id<Port>]) -> Bool {
 proof fn end_is_real(wiring: Wiring, id: Id<Port>) {
   require wiring.ports.has(id)
   claim rules.is_end(wiring.cables, wiring.ports.at(id)) == wiring.is_end(id)
-
-  prove every kind: Kind {
-    every far: Id<Port> {
-      if wiring.has_link(kind, id, far) {
-        wiring.ports.has(far)
-          and rules.connects(wiring.cables, kind, wiring.ports.at(id), wiring.ports.at(far))
-      }
-    }
-  }
 }
 
 proof fn link_is_real(wiring: Wiring, a: Id<Port>, b: Id<Port>) {
@@ -191,13 +182,7 @@ proof fn walk_is_closed(wiring: Wiring, steps: [Id<Port>]) {
     }
   } by {
     prove not wiring.is_fork(steps[i], :patch) and not wiring.is_fork(steps[i], :trunk)
-    if i == 0 {
-      prove wiring.are_linked(steps[0], steps[1])
-    } else if i == steps.size - 1 {
-      prove wiring.are_linked(steps[i], steps[i - 1])
-    } else {
-      prove wiring.passes_through(steps, i)
-    }
+    if 0 < i and i == steps.size - 1 { prove wiring.are_linked(steps[i], steps[i - 1]) }
   }
 }
 
@@ -217,13 +202,10 @@ proof fn walk_is_real(wiring: Wiring, steps: [Id<Port>], path: [Port]) {
     rules.is_end(wiring.cables, path[i]) == (i == 0 or i == path.size - 1)
   } by {
     end_is_real(wiring, steps[i])
-    prove i == 0 or i == path.size - 1 or wiring.passes_through(steps, i)
   }
 
   prove every i in 1..path.size {
     any kind: Kind { rules.connects(wiring.cables, kind, path[i - 1], path[i]) }
-  } by {
-    link_is_real(wiring, steps[i - 1], steps[i])
   }
 
   prove every i in 0..path.size {
@@ -251,35 +233,14 @@ proof fn run_reverses(cables: [Cable], ports: [Port]) {
   claim every port: Port { ports.reversed().has(port) == ports.has(port) }
 }
 
-proof fn cable_is_linked(wiring: Wiring, cable: Cable) {
-  require wiring.cables.has(cable)
-  claim wiring.ports.find(cable.from) is some(from)
-    and wiring.ports.find(cable.to) is some(to)
-    and wiring.are_linked(from, to)
-    and wiring.are_linked(to, from)
-
-  prove rules.connects(wiring.cables, cable.kind, cable.from, cable.to)
-  prove wiring.connects(cable.kind, cable.from, cable.to)
-}
-
 proof fn cabled_port_has_id(wiring: Wiring, port: Port) {
   require rules.has_cable(wiring.cables, port)
   claim wiring.ports.find(port) is not none
-
-  prove every cable in wiring.cables {
-    wiring.ports.find(cable.from) is not none and wiring.ports.find(cable.to) is not none
-  } by {
-    cable_is_linked(wiring, cable)
-  }
 }
 
 proof fn closure_is_real(wiring: Wiring, ids: [Id<Port>], ports: [Port]) {
   require wiring.is_closed(ids), wiring.are_ports_of(ports, ids)
   claim rules.is_closed(wiring.cables, ports)
-
-  prove every cable in wiring.cables { ports.has(cable.from) == ports.has(cable.to) } by {
-    cable_is_linked(wiring, cable)
-  }
 }
 
 proof fn circuit_is_real(wiring: Wiring, ids: [Id<Port>], ports: [Port]) {
@@ -297,7 +258,6 @@ proof fn link_connects(wiring: Wiring, start: Id<Port>, a: Id<Port>, b: Id<Port>
   claim wiring.are_connected(start, b)
 
   link_is_real(wiring, a, b)
-  prove rules.are_connected(wiring.cables, wiring.ports.at(a), wiring.ports.at(b))
 }
 
 proof fn both_connect(wiring: Wiring, start: Id<Port>, a: Id<Port>, b: Id<Port>) {
@@ -378,5 +338,4 @@ proof fn next_side_is_unused(
   }
 
   prove ids.has(next) and wiring.has_link(kind, next, at) and not wiring.is_fork(next, kind)
-  prove not wiring.was_led_to(before, first, (next, opposite(kind)))
 }

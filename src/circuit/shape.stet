@@ -90,13 +90,9 @@ fn Wiring.follow(self, start: Id<Port>, ids: ProofOnly<List<Id<Port>>>) -> List<
   spec var unused = sides_of(ids)
   while @far_ends(at, kind).first() is some(next) {
     decreases unused.size
+
+    // The side that it's about to leave by is still unused, so each step uses one up.
     invariant ids.has(at) and unused.has((at, kind))
-    invariant @was_led_to(unused, first_side, (at, kind))
-    invariant every id in ids {
-      every side: Kind {
-        unused.has((id, side)) or @was_led_to(unused, first_side, (id, side))
-      }
-    }
 
     invariant path.size >= 1 and path[0] == start and path[path.size - 1] == at and @is_path(path)
     invariant every i in 1..path.size - 1 { @passes_through(path, i) }

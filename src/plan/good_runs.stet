@@ -16,7 +16,6 @@ proof fn good_runs_are_labeled(plan: Plan, racks: [Rack], site: Str, width: Int)
     }
   } by {
     run_is_connected(cables, ports)
-    prove is_one_piece(cables, ports)
     good_run_is_labeled(plan, racks, site, width, ports)
   }
 }
@@ -66,7 +65,6 @@ proof fn runs_have_same_ends(cables: [Cable], ports: [Port], other: [Port], shar
   claim ends == (ports[0], ports[ports.size - 1]) or ends == (ports[ports.size - 1], ports[0])
 
   run_is_connected(cables, other)
-  prove other.has(ends.0) and other.has(ends.1)
   prove ports.has(ends.0) and ports.has(ends.1)
 }
 
@@ -105,9 +103,5 @@ proof fn start_is_connected(cables: [Cable], ports: [Port], i: Int) {
   require rules.is_whole_run(cables, ports), 0 <= i < ports.size
   claim rules.are_connected(cables, ports[0], ports[i])
 
-  if i > 0 {
-    start_is_connected(cables, ports, i - 1)
-    prove any kind: Kind { rules.connects(cables, kind, ports[i - 1], ports[i]) }
-    prove rules.are_connected(cables, ports[i - 1], ports[i])
-  }
+  if i > 0 { start_is_connected(cables, ports, i - 1) }
 }

@@ -65,17 +65,6 @@ spec fn Plan.extends(self, before: Plan, ports: [Port]) -> Bool {
   }
 }
 
-proof fn stays_accounted_for(
-  before: Plan,
-  after: Plan,
-  ports: [Port],
-  circuit: Circuit,
-  racks: [Rack],
-) {
-  require before.accounts_for(circuit, racks), after.extends(before, ports)
-  claim after.accounts_for(circuit, racks)
-}
-
 proof fn nothing_is_left_out(
   plan: Plan,
   circuits: [Circuit],
@@ -105,13 +94,6 @@ proof fn nothing_is_left_out(
   } by {
     prove rules.has_cable(cables, port) and not rules.is_confirmed(racks, cable)
     prove any each in circuits { each.ports.has(port) and each.cables.has(cable) }
-    prove plan.lists(port)
-  }
-
-  prove every port: Port {
-    every kind: Kind {
-      if rules.is_patched_twice(cables, kind, port) { rules.has_cable(cables, port) }
-    }
   }
 
   prove every each in circuits {
@@ -128,13 +110,9 @@ proof fn nothing_is_left_out(
     }
   } by {
     circuit_port_has_cable(cables, ports, ports[0])
-    prove any each in circuits { each.ports.has(ports[0]) }
     if circuits.first_where(each => each.ports.has(ports[0])) is some(each) {
       prove each.is_true_of(cables) and plan.accounts_for(each, racks)
-      prove ports.has(ports[0]) and each.ports.has(ports[0])
       prove rules.are_connected(cables, each.ports[0], ports[0])
-      prove ports.has(each.ports[0])
-      prove every port in each.ports { ports.has(port) }
       is_traced_as_loop(cables, ports, each)
       prove plan.problems.has(:looped(each.ports))
     }
@@ -145,7 +123,6 @@ proof fn nothing_is_left_out(
       rules.reports_missing_racks(racks, cable, plan.problems)
     }
   } by {
-    prove rules.has_cable(cables, cable.from)
     prove any each in circuits { each.cables.has(cable) }
   }
 
@@ -158,17 +135,7 @@ proof fn nothing_is_left_out(
       }
     }
   } by {
-    prove rules.has_cable(cables, port)
     prove any each in circuits { each.ports.has(port) and each.cables.has(cable) }
-  }
-}
-
-proof fn is_explained_by(cables: [Cable], problems: [Problem], problem: Problem, ports: [Port]) {
-  require problems.has(problem), rules.is_among(problem, ports), rules.is_circuit(cables, ports)
-  claim every port in ports { rules.is_explained(cables, problems, port) }
-
-  prove every a in ports {
-    every b in ports { rules.are_connected(cables, a, b) }
   }
 }
 
@@ -189,10 +156,6 @@ proof fn refusal_is_sound(
   claim after.is_sound(racks, width) and after.extends(before, circuit.ports)
   claim every port in circuit.ports { after.lists(port) }
   claim every problem in problems { after.problems.has(problem) }
-
-  prove every problem in before.problems { after.problems.has(problem) }
-
-  is_explained_by(rules.cables_in(racks), after.problems, problems[0], circuit.ports)
 }
 
 proof fn run_is_sound(
@@ -211,7 +174,6 @@ proof fn run_is_sound(
   claim after.is_sound(racks, width) and after.extends(before, circuit.ports)
   claim every port in circuit.ports { after.lists(port) }
 
-  prove after.runs.has(run) and every each in before.runs { after.runs.has(each) }
   prove every port: Port {
     rules.is_on_a_run(after.runs, port)
       == (rules.is_on_a_run(before.runs, port) or circuit.ports.has(port))
@@ -224,7 +186,6 @@ proof fn circuit_port_has_cable(cables: [Cable], ports: [Port], port: Port) {
 
   spec alone: List<Port> = [port]
   prove rules.has_cable(cables, port) or rules.is_closed(cables, alone)
-  prove every other in ports { rules.are_connected(cables, port, other) }
 }
 
 proof fn is_traced_as_loop(cables: [Cable], ports: [Port], circuit: Circuit) {
