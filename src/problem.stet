@@ -1,5 +1,7 @@
 // The reasons why a run gets no labels.
 
+part problem/proofs
+
 import ./circuit { Circuit }
 import ./port { Port, PortNumber }
 import ./rack { Cable, Kind, Line, Rack }
@@ -81,7 +83,7 @@ pub spec fn are_all_reported(problems: [Problem], circuit: Circuit, racks: [Rack
 }
 
 // Each is a real problem of the circuit's, whatever the label stock.
-pub spec fn are_true(problems: [Problem], circuit: Circuit, racks: [Rack]) -> Bool {
+spec fn are_true(problems: [Problem], circuit: Circuit, racks: [Rack]) -> Bool {
   every problem in problems {
     rules.is_among(problem, circuit.ports)
       and every width: Int { rules.is_true(problem, racks, width) }
@@ -120,24 +122,6 @@ fn bad_references(circuit: Circuit, inventory: Inventory) -> List<Problem> {
   }
 
   problems
-}
-
-spec fn Inventory.has(self, port: Port) -> Bool {
-  @panels.get((port.site, port.rack)) is some(panels)
-    and panels.get(port.panel) is some(size)
-    and port.number <= size
-}
-
-spec fn Inventory.has_both_ports(self, cable: Cable) -> Bool {
-  @has(cable.from)
-    and @has(cable.to)
-    and rules.has_port(@racks, cable.from)
-    and rules.has_port(@racks, cable.to)
-}
-
-spec fn is_listed_at_both(cables: [Cable], cable: Cable) -> Bool {
-  rules.is_listed_at(cables, cable.from.site, cable)
-    and rules.is_listed_at(cables, cable.to.site, cable)
 }
 
 // Both ends of a line can name the same missing thing, which is then reported once.
@@ -204,12 +188,6 @@ fn one_sided(cables: [Cable]) -> List<Cable> {
   }
 
   crossings.filter(cable => not listed.has((cable.kind, cable.to, cable.from)))
-}
-
-// Every line that lists a cable is among those of the cable's circuit.
-proof fn is_listed_in_its_circuit(circuit: Circuit, cables: [Cable], site: Str, cable: Cable) {
-  require circuit.is_true_of(cables), circuit.ports.has(cable.from), circuit.ports.has(cable.to)
-  claim rules.is_listed_at(cables, site, cable) == rules.is_listed_at(circuit.cables, site, cable)
 }
 
 // Turns a cable so that it starts at the site that lists it.

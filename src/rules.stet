@@ -6,6 +6,21 @@ import ./port { Port }
 import ./problem { Problem }
 import ./rack { Cable, Kind, Line, Rack }
 
+// The rules that tie a site's plan to the racks that it was made from.
+pub spec fn is_plan_for(plan: Plan, racks: [Rack], site: Str, width: Int) -> Bool {
+  opaque
+  cables = cables_in(racks)
+  (every run in plan.runs {
+    is_labeled_end_to_end(cables, run) and has_confirmed_cables(racks, run.ports)
+  })
+    and labels_every_good_run(racks, site, width, plan.runs)
+    and passes_nothing_over(cables, site, plan)
+    and reports_every_fork(cables, site, plan.problems)
+    and reports_every_loop(cables, site, plan.problems)
+    and reports_every_missing_rack(racks, site, plan.problems)
+    and every problem in plan.problems { is_true(problem, racks, width) }
+}
+
 pub spec fn address(port: Port) -> [u8] {
   port.site.bytes + "." + port.rack + "." + port.panel + "." + signed_decimal(port.number)
 }
@@ -72,7 +87,8 @@ pub spec fn is_closed(cables: [Cable], ports: [Port]) -> Bool {
   every cable in cables { ports.has(cable.from) == ports.has(cable.to) }
 }
 
-// The two ports can't be parted without cutting a cable, so cables lead from one to the other.
+// Cables lead from one port to the other. That is, no line can be drawn between them without
+// cutting a cable, which is easier to reason about than a path.
 pub spec fn are_connected(cables: [Cable], a: Port, b: Port) -> Bool {
   every side: List<Port> {
     if is_closed(cables, side) { side.has(a) == side.has(b) }
@@ -298,7 +314,8 @@ pub spec fn passes_nothing_over(cables: [Cable], site: Str, plan: Plan) -> Bool 
     }
 }
 
-// These ports are a whole run that has a patch cable, and nothing is wrong with it.
+// These ports are a whole run that has a patch cable, and nothing is wrong with it. A port that's
+// there can only be lacking too if two racks have one name, which no folder allows.
 pub spec fn is_good_run(racks: [Rack], width: Int, ports: [Port]) -> Bool {
   is_whole_run(cables_in(racks), ports)
     and (any cable in cables_in(racks) { cable.kind is :patch and ports.has(cable.from) })
@@ -328,19 +345,4 @@ pub spec fn lists_ports_without_racks(racks: [Rack], site: Str, unlabeled: [Port
       has_rack(racks, port) or unlabeled.has(port)
     }
   }
-}
-
-// All that's proved of a site's plan, given the racks that it was made from.
-pub spec fn is_plan_for(plan: Plan, racks: [Rack], site: Str, width: Int) -> Bool {
-  opaque
-  cables = cables_in(racks)
-  (every run in plan.runs {
-    is_labeled_end_to_end(cables, run) and has_confirmed_cables(racks, run.ports)
-  })
-    and labels_every_good_run(racks, site, width, plan.runs)
-    and passes_nothing_over(cables, site, plan)
-    and reports_every_fork(cables, site, plan.problems)
-    and reports_every_loop(cables, site, plan.problems)
-    and reports_every_missing_rack(racks, site, plan.problems)
-    and every problem in plan.problems { is_true(problem, racks, width) }
 }
