@@ -12,6 +12,7 @@
 4. A port that's in two runs is reported, and gets no label.
 5. A label names the place where the cabling really ends, and never a panel on the way.
 6. No patched port is passed over in silence. It's on a labeled run, or it's listed as unlabeled and a problem says why.
+7. A run with nothing wrong gets its labels, and no problem is reported that isn't real.
 
 ## Other rules
 - A site's folder has to have a name. Other folders, such as `.git` or `old copies`, aren't sites.

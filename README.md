@@ -74,17 +74,38 @@ Each of these problems is reported. The ports that are connected to it get no la
 If a file can't be read, or has a line that can't be understood, the call fails with a `LoadError` that says where. There's no plan then, since the lost line could change where any run ends.
 
 ## What's proved
-For every plan that `plan_site` returns:
-- No two of its labels have the same identifier. Different ports have different identifiers, whichever sites they're at.
+This holds of every plan that `plan_site` returns.
+
+Of its labels:
+- No two have the same identifier. Different ports have different identifiers, whichever sites they're at.
 - Each label's text is its own identifier, `>`, and the identifier of the run's other label.
 - No label's text is longer than the width.
 
-Of the cables that were read:
-- A run's labels are for its real ends. Cables join its ports one after another, and no cable leads on from either end.
-- No port on a labeled run is patched twice, and every port at the picked site that's patched twice is reported.
+Of what it's made from:
+- It takes in every rack file of the picked site, and of each site that has a folder and that the cables lead to.
+- It has each panel and cable that those files list, and no others.
+
+Of those cables, as far as they lead from the picked site, into other sites too:
+- A run's labels are for its real ends. Cables join its ports one after another, and lead to no other port.
+- No port on a labeled run is patched twice or missing from its rack, and both sites list any cable of the run that joins two.
+- A run that has a patch cable gets its labels, unless it has one of the problems in the table.
+- Every port that has a patch cable is on a labeled run or in `plan.unlabeled`, and never both. Each unlabeled port is connected to one that a problem names.
+- Every port that's patched twice, every loop that has no such port, and every line that names a missing rack is reported.
+- Every problem that's reported is real.
+
+Working out a plan from the racks always finishes.
+
+The proofs start from the listings and bytes that the disk gave, so they don't cover a file that's changed after it was read. They take Stet's own libraries on trust, and say nothing of a call that fails or panics. Ids and indexes are proved to be valid, apart from four assumptions that are checked on every call, and would panic. The rules are spelled out in src/rules.stet, src/format.stet and src/campus/reads.stet.
 
 ## What's only tested
-- Reading the files into cables, and choosing which sites to read.
-- That every good run gets its labels, that tracing finishes, and that the other problems and the unlabeled ports are reported. These are compared with a plain model on random campuses.
+These are compared with a plain model on random campuses:
+- That a campus with valid files gets a plan at all, and that a site isn't read unless a run leads there.
+- That a plan has nothing extra: no labels for a spare trunk, no other site's own runs or problems, and no report or port twice.
+- The order of runs, problems and unlabeled ports, and which of a run's labels is first.
+- The lines that `PatchedTwice` names, and that each `MissingPort`, `Unconfirmed` and `TooWide` is reported. The proof only says that their runs get no labels, and have some report.
 - That a run between sites has the same labels in each site's plan.
+
+These have examples:
+- Finding the folders and files on a disk, including links and failed reads, and the list that `sites` returns.
+- Which files and lines are refused, and the wording of messages.
 - The Rust caller. Its largest test has 1,000 racks and 96,000 runs, and takes about 3 seconds and 1 GB.

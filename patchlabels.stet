@@ -32,8 +32,8 @@ export fn plan_site(folder: Str, site: Str, width: Width) waits -> Plan fails Lo
     every run in result.runs { rules.fits(run, width) }
   }
 
-  // **True of the files.** The labels are for the real ends of every good run, and all else is
-  // reported, going by the rack files of each site that the picked one's cables lead to.
+  // **True of the files.** Every good run has labels for its real ends, and any other patched port
+  // is reported, going by the rack files of each site that the picked one's cables lead to.
   claim if succeeds {
     any racks: List<Rack> {
       campus.are_racks_for(racks, site) and rules.is_plan_for(result, racks, site, width)
