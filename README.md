@@ -102,7 +102,7 @@ These are compared with a plain model on random campuses:
 - That a campus with valid files gets a plan at all, and that a site isn't read unless a run leads there.
 - That a plan has nothing extra: no labels for a spare trunk, no other site's own runs or problems, and no report or port twice.
 - The order of runs, problems and unlabeled ports, and which of a run's labels is first.
-- The lines that `PatchedTwice` names, and that each `MissingPort`, `Unconfirmed` and `TooWide` is reported. The proof only says that their runs get no labels, and have some report.
+- The lines that `PatchedTwice` names, and that each `MissingPort`, `Unconfirmed` and `TooWide` is reported. The proof only says that such a run gets no labels, and has some report if it has a patch cable.
 - That a run between sites has the same labels in each site's plan.
 
 These have examples:
