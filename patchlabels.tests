@@ -1,3 +1,4 @@
+import file_details
 import system { FakeDisk }
 
 with Fs, Disk, FileInfo, FileControl = FakeDisk.new()
@@ -33,6 +34,14 @@ test "the sites are the folders that have names" {
   }
 
   expect sites("campus") == ["HQ", "LAB"]
+}
+
+test "a link to a file isn't a site" {
+  write("HQ/R1.rack", "panel A 3\npatch A.1 A.2\npatch A.3 README.R1.A.1")
+  write("README.md", "")
+  file_details.make_symlink("README.md", "campus/README")
+  expect sites("campus") == ["HQ"]
+  expect texts("HQ") == ["HQ.R1.A.1>HQ.R1.A.2", "HQ.R1.A.2>HQ.R1.A.1"]
 }
 
 test "a site has to be named exactly, even on a disk that ignores case" {
