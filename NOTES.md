@@ -19,7 +19,8 @@
 - Hidden files, subfolders and files that don't end in `.rack` are passed over. A file such as `R 1.rack` or `R1.RACK` stops the plan, so that a rack isn't left out unnoticed.
 - A rack's file may have CR LF or CR line ends, a UTF-8 byte order mark, and comments in any encoding.
 - A port's number may have leading zeros, which aren't printed.
-- A site's folder may be a symbolic link within the campus's folder, and a rack's file may be one within its site's. One that leads further can't be read.
+- A site's folder may be a symbolic link within the campus's folder, and a rack's file may be one within its site's. One that leads further, or to nothing, can't be read.
+- A link in the campus's folder is listed as a site if it leads to a folder, or can't be followed.
 - A rack's file may list a cable between two other racks, but one end has to be at the file's own site.
 - Runs are in the order of their least port at the picked site, by rack, panel and number. A run's first label is for its lesser end.
 - Problems and unlabeled ports are grouped by the cabling that they're on, and the groups are in that order too.

@@ -27,7 +27,7 @@ pub data OnDisk {}
 pub OnDisk is RackFiles {
   fn folders(self, campus: Path) -> RackFiles.folders {
     entries = io.list(campus) catch e { return :failed(e) }
-    :ok(entries.filter(entry => entry.stat.kind is :folder | :link).map(entry => entry.name))
+    :ok(entries.filter(entry => may_be_folder(campus, entry)).map(entry => entry.name))
   }
 
   fn names(self, campus: Path, site: Str) -> RackFiles.names {
@@ -38,6 +38,14 @@ pub OnDisk is RackFiles {
   fn contents(self, campus: Path, site: Str, file: Str) -> RackFiles.contents {
     :ok(io.read("{campus}/{site}/{file}") catch e { return :failed(e) })
   }
+}
+
+// A link that can't be followed is taken for a folder, so that a site's racks don't look missing.
+// Listing it then says what's wrong.
+fn may_be_folder(campus: Path, entry: io.Entry) -> Bool {
+  if entry.stat.kind is not :link { return entry.stat.kind is :folder }
+  target = io.stat("{campus}/{entry.name}") catch _ { return true }
+  target?.kind is none | some(:folder)
 }
 
 // What can't be looked up is taken for a file, so that a rack isn't left out unnoticed. Reading it
