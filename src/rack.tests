@@ -33,6 +33,10 @@ test "a comment ends with its line, however the line ends" {
   expect listed(rack) == ["HQ/R1.rack:3 patch HQ.R1.A.1 HQ.R1.A.2"]
 }
 
+test "a cable after a line separator isn't lost in a comment" {
+  expect parse("# Comms room\u{2028}patch A.1 A.2", "HQ", "R1") fails BadLine { .. }
+}
+
 expect parse("", "HQ", "R1").cables.is_empty()
 
 fn mistake_in(content: Str) -> Mistake? {
