@@ -1,3 +1,5 @@
+import extra/ucd/breaks
+
 fn listed(rack: Rack) -> List<Text> {
   rack.cables.map(cable => "{cable.line} {cable.kind} {cable.from.id()} {cable.to.id()}")
 }
@@ -35,6 +37,24 @@ test "a comment ends with its line, however the line ends" {
 
 test "a cable after a line separator isn't lost in a comment" {
   expect parse("# Comms room\u{2028}patch A.1 A.2", "HQ", "R1") fails BadLine { .. }
+}
+
+// Goes by Unicode's tables, and not by what the parser knows.
+fn starts_new_line(c: Char) -> Bool {
+  breaks.line_segments("a{c}b").map(segment => segment.break_kind) is [:mandatory, _]
+}
+
+test "a comment may have any character, but never hides what looks like another line" {
+  comment = each("#", "# riser")
+  for code in 0..=0xffff {
+    c = Char.of(u32(code)) else continue
+    rack = parse("patch A.1 A.2 {comment}{c}patch A.3 A.4", "HQ", "R1") catch _ {
+      expect starts_new_line(c)
+      continue
+    }
+
+    expect (code, rack.cables.size) == (code, if starts_new_line(c) { 2 } else { 1 })
+  }
 }
 
 expect parse("", "HQ", "R1").cables.is_empty()
