@@ -18,6 +18,7 @@
 - A site's folder has to have a name. Other folders, such as `.git` or `old copies`, aren't sites.
 - Hidden files, subfolders and files that don't end in `.rack` are passed over. A file such as `R 1.rack` or `R1.RACK` stops the plan, so that a rack isn't left out unnoticed.
 - A rack's file may have CR LF or CR line ends, a UTF-8 byte order mark, and comments in any encoding.
+- A comment that goes on past another of Unicode's line breaks (U+000B, U+000C, U+0085, U+2028 or U+2029) stops the plan, since it could hide a cable.
 - A port's number may have leading zeros, which aren't printed.
 - A site's folder may be a symbolic link within the campus's folder, and a rack's file may be one within its site's. One that leads further, or to nothing, can't be read.
 - A link in the campus's folder is listed as a site if it leads to a folder, or can't be followed.

@@ -34,6 +34,8 @@ pub type Mistake =
   | bad_address(Text)
   // Neither end of the cable is at the file's own site, so no plan would ever see it.
   | outside_site
+  // A comment goes on past a character that some editors show as a new line.
+  | break_in_comment
 
 Mistake is Shown {
   fn text(self) -> Text {
@@ -44,6 +46,8 @@ Mistake is Shown {
       :repeated_panel => "this rack already has a panel of that name"
       :bad_address(word) => "`{printf.replace_control_chars(word)}` isn't a port's address, such as A.7, R2.A.7 or HQ.R2.A.7"
       :outside_site => "neither end of this cable is at this site"
+      :break_in_comment =>
+        "this comment has an unusual line break, which could hide the next line: retype it"
     }
   }
 }
@@ -98,7 +102,8 @@ fn Rack.add_line(edit self, content: Str, line: Line) fails Mistake {
     (old @panels).get(name) == size or format.lists_panel(words, name, size)
   }
 
-  (code, _) = content.cut('#')
+  (code, comment) = content.cut('#')
+  if comment is some(text) and may_hide_line(text) { fail :break_in_comment }
   match code.words().list() {
     [] => {}
     ["panel", name, count] => @add_panel(name, count)
@@ -106,6 +111,14 @@ fn Rack.add_line(edit self, content: Str, line: Line) fails Mistake {
     ["trunk", from, to] => @cables.push(parse_cable(:trunk, from, to, line))
     else => fail :unknown_form
   }
+}
+
+// Unicode's line breaks, other than CR and LF. Editors disagree on whether they end a line, so
+// there's no telling whether what follows one in a comment was meant to count.
+const unusual_breaks: List<Text> = ["\u{b}", "\u{c}", "\u{85}", "\u{2028}", "\u{2029}"]
+
+fn may_hide_line(comment: Str) -> Bool {
+  unusual_breaks.any(mark => comment.cut_text(mark).1 is some(rest) and not rest.is_blank())
 }
 
 fn Rack.add_panel(edit self, name: Str, count: Str) fails Mistake {

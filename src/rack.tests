@@ -36,7 +36,8 @@ test "a comment ends with its line, however the line ends" {
 }
 
 test "a cable after a line separator isn't lost in a comment" {
-  expect parse("# Comms room\u{2028}patch A.1 A.2", "HQ", "R1") fails BadLine { .. }
+  expect mistake_in("# Comms room\u{2028}patch A.1 A.2") == :break_in_comment
+  expect mistake_in("# Nothing follows this one.\u{2028} ") is none
 }
 
 // Goes by Unicode's tables, and not by what the parser knows.
