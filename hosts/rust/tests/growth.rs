@@ -52,3 +52,64 @@ fn a_run_through_two_thousand_sites() {
     assert_eq!(plan.runs[0].first.text, "S1.R.A.1>S2000.R.A.2");
     assert!(time < Duration::from_secs(10), "it took {time:?}");
 }
+
+/// Returns a rack with panels A and B of `size` ports, and some lines for each port number.
+fn rack(name: &str, size: usize, lines: impl Fn(usize) -> String) -> (String, String) {
+    let cables: String = (1..=size).map(|n| lines(n) + "\n").collect();
+    (
+        name.into(),
+        format!("panel A {size}\npanel B {size}\n{cables}"),
+    )
+}
+
+/// Returns `size` of whatever the shape is made of.
+fn campus(shape: &str, size: usize) -> Campus {
+    let next = |n: usize| n % size + 1;
+    let one_rack = |lines: &dyn Fn(usize) -> String| vec![rack("S1/R", size, lines)];
+    match shape {
+        "runs" => one_rack(&|n| format!("patch A.{n} B.{n}")),
+        "loop" => one_rack(&|n| format!("patch A.{n} B.{n}\ntrunk B.{n} A.{}", next(n))),
+        "forks" => one_rack(&|n| format!("patch A.{n} A.{}", next(n))),
+        "hub" => one_rack(&|n| format!("patch A.1 B.{n}")),
+        "repeats" => one_rack(&|_| "patch A.1 B.1".into()),
+        "missing sites" => one_rack(&|n| format!("patch A.{n} X{n}.R.A.1")),
+        "racks" => (1..=size)
+            .map(|n| rack(&format!("S1/R{n}"), 1, |_| "patch A.1 B.1".into()))
+            .collect(),
+        "crossings" => vec![
+            rack("S1/R", size, |n| format!("patch A.{n} S2.R.A.{n}")),
+            rack("S2/R", size, |n| format!("trunk A.{n} S1.R.A.{}", next(n))),
+        ],
+        "star of sites" => (1..=size)
+            .map(|n| rack(&format!("T{n}/R"), 1, |_| format!("patch A.1 S1.R.A.{n}")))
+            .chain(one_rack(&|n| format!("patch A.{n} T{n}.R.A.1")))
+            .collect(),
+        "chain of sites" => chain_of_sites(size),
+        _ => unreachable!(),
+    }
+}
+
+/// With 32 times the input, a step that's quadratic takes 1,024 times as long. The limit is well
+/// under that, and leaves room for a busy machine.
+#[test]
+fn time_keeps_in_step_with_size_in_every_shape() {
+    for (shape, size) in [
+        ("runs", 1000),
+        ("loop", 1000),
+        ("forks", 1000),
+        ("hub", 1000),
+        ("repeats", 1000),
+        ("missing sites", 1000),
+        ("racks", 100),
+        ("crossings", 1000),
+        ("star of sites", 100),
+        ("chain of sites", 50),
+    ] {
+        let (_, small) = timed_plan(shape, campus(shape, size));
+        let (_, large) = timed_plan(shape, campus(shape, size * 32));
+        assert!(
+            large < small * 250,
+            "{shape}: {small:?}, and then {large:?}"
+        );
+    }
+}
