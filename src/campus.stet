@@ -9,6 +9,7 @@ import ./label { Width }
 import ./plan { Plan }
 import ./port { Name, Port }
 import ./rack { Rack }
+import ./reach { Reach }
 import ./rules
 
 // All that the library does outside itself is to read below the campus's folder.
@@ -104,38 +105,45 @@ pub fn plan_site(campus: Path, site: Str, width: Width) -> Plan fails LoadError 
 
   // The name is looked for in the listing, since a disk that ignores case would open the folder
   // under any spelling, and each spelling would give its ports other identifiers.
-  var unread = sites(campus)
-  spec all = unread
-  var wanted = unread.filter(name => name == site)
+  all = sites(campus)
+  var wanted = all.filter(name => name == site)
   if wanted.is_empty() { fail :unknown_site(site) }
 
-  var racks = List<Rack>()
-  loop {
+  var racks = List<Rack>(), unread = Set.of(all), reached = Reach(site)
+  while not wanted.is_empty() {
     invariant every rack in racks { was_read(rack) and has_whole_site(racks, rack.site) }
     invariant has_whole_site(racks, site) or any name in wanted { name == site }
     invariant every name in all { unread.has(name) or has_whole_site(racks, name) }
+    invariant reached.site == site
+      and every cable in rules.cables_in(racks) { reached.knows(cable) }
+    invariant every port: Port {
+      if reached.has(port) and unread.has(port.site) { wanted.has(port.site) }
+    }
+
+    loaded = load_sites(campus, wanted)
+    unread.remove_all(Set.of(wanted))
+    next = reached.follow(loaded)
 
     spec before = racks
-    racks.append(load_sites(campus, wanted))
+    racks.append(loaded)
     prove every name: Text {
       if has_whole_site(before, name) { has_whole_site(racks, name) }
     }
 
     prove every name in wanted { has_whole_site(racks, name) }
-    prove every rack in racks { was_read(rack) and has_whole_site(racks, rack.site) }
-    unread.retain(name => not wanted.has(name))
-    prove every name in all { unread.has(name) or has_whole_site(racks, name) }
-
-    // A run that leads to an unread site has no labels yet, since its racks there are missing.
-    plan = Plan(racks, site, width)
-    reached = Set.of(plan.unlabeled.map(port => port.site))
-    wanted = unread.filter(name => reached.has(name))
-    if wanted.is_empty() {
-      prove every port in plan.unlabeled { not unread.has(port.site) }
-      prove are_racks_for(racks, site) and rules.is_plan_for(plan, racks, site, width)
-      return plan
-    }
+    wanted = next.keys().filter(name => unread.has(name)).sorted()
   }
+
+  spec cables = rules.cables_in(racks)
+  prove every port: Port {
+    if rules.has_cable(cables, port) and rules.is_reached(cables, site, port) { reached.has(port) }
+  } by {
+    reach.is_complete(reached, cables, port)
+  }
+
+  plan = Plan(racks, site, width)
+  prove are_racks_for(racks, site) and rules.is_plan_for(plan, racks, site, width)
+  plan
 }
 
 fn load_sites(campus: Path, names: [Name]) -> List<Rack> fails LoadError {

@@ -30,8 +30,6 @@ pub fn Plan.new(racks: [Rack], site: Str, width: Width) -> Plan {
   claim every run in result.runs { rules.ends_agree(run) and rules.fits(run, width) }
   claim rules.has_unique_ids(result.runs)
   claim rules.is_plan_for(result, racks, site, width)
-
-  // Loading relies on this, to learn which other sites it has to read.
   claim rules.lists_ports_without_racks(racks, site, result.unlabeled)
 
   inventory = Inventory(racks)
