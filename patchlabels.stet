@@ -36,7 +36,8 @@ export fn plan_site(folder: Str, site: Str, width: Width) waits -> Plan fails Lo
   // is reported, going by the rack files of each site that the picked one's cables lead to.
   claim if succeeds {
     any racks: List<Rack> {
-      campus.are_racks_for(racks, site) and rules.is_plan_for(result, racks, site, width)
+      campus.are_racks_for(system.any_path(folder), racks, site)
+        and rules.is_plan_for(result, racks, site, width)
     }
   }
 

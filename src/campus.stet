@@ -80,8 +80,8 @@ pub LoadError is Shown {
 
 pub fn sites(campus: Path) -> List<Name> fails LoadError {
   claim if succeeds {
-    any list_folders(_) returned folders {
-      every name: Name {
+    any list_folders(from) returned folders {
+      from == campus and every name: Name {
         if folders.has(name) { result.has(name) }
       }
     }
@@ -99,7 +99,7 @@ pub fn plan_site(campus: Path, site: Str, width: Width) -> Plan fails LoadError 
 
   claim if succeeds {
     any racks: List<Rack> {
-      are_racks_for(racks, site) and rules.is_plan_for(result, racks, site, width)
+      are_racks_for(campus, racks, site) and rules.is_plan_for(result, racks, site, width)
     }
   }
 
@@ -111,9 +111,12 @@ pub fn plan_site(campus: Path, site: Str, width: Width) -> Plan fails LoadError 
 
   var racks = List<Rack>(), unread = Set.of(all), reached = Reach(site)
   while not wanted.is_empty() {
-    invariant every rack in racks { was_read(rack) and has_whole_site(racks, rack.site) }
-    invariant has_whole_site(racks, site) or any name in wanted { name == site }
-    invariant every name in all { unread.has(name) or has_whole_site(racks, name) }
+    invariant every rack in racks {
+      was_read(campus, rack) and has_whole_site(campus, racks, rack.site)
+    }
+
+    invariant has_whole_site(campus, racks, site) or any name in wanted { name == site }
+    invariant every name in all { unread.has(name) or has_whole_site(campus, racks, name) }
     invariant reached.site == site
       and every cable in rules.cables_in(racks) { reached.knows(cable) }
     invariant every port: Port {
@@ -127,10 +130,10 @@ pub fn plan_site(campus: Path, site: Str, width: Width) -> Plan fails LoadError 
     spec before = racks
     racks.append(loaded)
     prove every name: Text {
-      if has_whole_site(before, name) { has_whole_site(racks, name) }
+      if has_whole_site(campus, before, name) { has_whole_site(campus, racks, name) }
     }
 
-    prove every name in wanted { has_whole_site(racks, name) }
+    prove every name in wanted { has_whole_site(campus, racks, name) }
     wanted = next.keys().filter(name => unread.has(name)).sorted()
   }
 
@@ -142,14 +145,14 @@ pub fn plan_site(campus: Path, site: Str, width: Width) -> Plan fails LoadError 
   }
 
   plan = Plan(racks, site, width)
-  prove are_racks_for(racks, site) and rules.is_plan_for(plan, racks, site, width)
+  prove are_racks_for(campus, racks, site) and rules.is_plan_for(plan, racks, site, width)
   plan
 }
 
 fn load_sites(campus: Path, names: [Name]) -> List<Rack> fails LoadError {
   claim if succeeds {
-    (every name in names { has_whole_site(result, name) })
-      and every rack in result { was_read(rack) and names.has(rack.site) }
+    (every name in names { has_whole_site(campus, result, name) })
+      and every rack in result { was_read(campus, rack) and names.has(rack.site) }
   }
 
   var racks = List<Rack>()
@@ -160,7 +163,8 @@ fn load_sites(campus: Path, names: [Name]) -> List<Rack> fails LoadError {
 
 fn load_site(campus: Path, site: Name) -> List<Rack> fails LoadError {
   claim if succeeds {
-    has_whole_site(result, site) and every rack in result { was_read(rack) and rack.site == site }
+    has_whole_site(campus, result, site)
+      and every rack in result { was_read(campus, rack) and rack.site == site }
   }
 
   files = list_files(campus, site)
@@ -181,7 +185,7 @@ fn looks_like_rack_file(file: Str) -> Bool {
 }
 
 fn load_rack(campus: Path, site: Name, file: Str) -> Rack fails LoadError {
-  claim if succeeds { is_file_of(result, site, file) and was_read(result) }
+  claim if succeeds { is_file_of(result, site, file) and was_read(campus, result) }
 
   name = rack_name(file) else fail :bad_file_name(site, file)
 

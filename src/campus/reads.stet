@@ -4,31 +4,37 @@ part of campus
 
 // The racks are those in the files of the picked site, and of each site that its cables lead to.
 // None of them is made up or left out.
-pub spec fn are_racks_for(racks: [Rack], site: Str) -> Bool {
-  (every rack in racks { was_read(rack) and has_whole_site(racks, rack.site) })
-    and has_whole_site(racks, site)
-    and any list_folders(_) returned folders { has_sites_reached(racks, site, folders) }
+pub spec fn are_racks_for(campus: Path, racks: [Rack], site: Str) -> Bool {
+  (every rack in racks {
+    was_read(campus, rack) and has_whole_site(campus, racks, rack.site)
+  })
+    and has_whole_site(campus, racks, site)
+    and any list_folders(from) returned folders {
+      from == campus and has_sites_reached(campus, racks, site, folders)
+    }
 }
 
-spec fn has_sites_reached(racks: [Rack], site: Str, folders: [Text]) -> Bool {
+spec fn has_sites_reached(campus: Path, racks: [Rack], site: Str, folders: [Text]) -> Bool {
   cables = rules.cables_in(racks)
   every port: Port {
     if rules.has_cable(cables, port)
         and rules.is_reached(cables, site, port)
         and folders.has(port.site) {
-      has_whole_site(racks, port.site)
+      has_whole_site(campus, racks, port.site)
     }
   }
 }
 
-spec fn was_read(rack: Rack) -> Bool {
-  any read_file(_, site, file) returned bytes {
-    is_file_of(rack, site, file) and format.is_rack_in(rack, bytes.utf8_lossy())
+spec fn was_read(campus: Path, rack: Rack) -> Bool {
+  any read_file(from, site, file) returned bytes {
+    from == campus and is_file_of(rack, site, file) and format.is_rack_in(rack, bytes.utf8_lossy())
   }
 }
 
-spec fn has_whole_site(racks: [Rack], site: Str) -> Bool {
-  any list_files(_, listed) returned files { listed == site and has_each_file(racks, site, files) }
+spec fn has_whole_site(campus: Path, racks: [Rack], site: Str) -> Bool {
+  any list_files(from, listed) returned files {
+    from == campus and listed == site and has_each_file(racks, site, files)
+  }
 }
 
 spec fn has_each_file(racks: [Rack], site: Str, files: [Text]) -> Bool {
