@@ -1,11 +1,13 @@
 //! Runs the built command on real files.
 
+use std::ffi::OsStr;
+use std::os::unix::ffi::OsStrExt;
 use std::process::Command;
 
 const CAMPUS: &str = concat!(env!("CARGO_MANIFEST_DIR"), "/../../examples/campus");
 
 /// Returns the command's exit code, its output and its errors.
-fn run(args: &[&str]) -> (i32, String, String) {
+fn run(args: &[impl AsRef<OsStr>]) -> (i32, String, String) {
     let output = Command::new(env!("CARGO_BIN_EXE_print-labels"))
         .args(args)
         .output()
@@ -52,4 +54,26 @@ fn a_failure_prints_no_labels() {
         run(&[CAMPUS, "HQ", "wide"]),
         (2, "".into(), "WIDTH has to be a whole number\n".into())
     );
+}
+
+#[test]
+fn an_argument_that_is_not_utf8_is_refused() {
+    assert_eq!(
+        run(&[OsStr::from_bytes(b"caf\xe9")]),
+        (2, "".into(), "arguments have to be UTF-8\n".into())
+    );
+}
+
+#[test]
+fn the_exit_code_is_kept_when_nobody_reads_the_messages() {
+    for (site, code) in [("HQ", 0), ("LAB", 1), ("ANNEX", 2)] {
+        let (reader, closed) = std::io::pipe().unwrap();
+        drop(reader);
+        let output = Command::new(env!("CARGO_BIN_EXE_print-labels"))
+            .args([CAMPUS, site, "32"])
+            .stderr(closed)
+            .output()
+            .unwrap();
+        assert_eq!(output.status.code(), Some(code), "{site}");
+    }
 }
