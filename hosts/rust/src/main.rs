@@ -1,6 +1,7 @@
 //! A small stand-in for the printer's program, which writes each label as a line of text.
 
 use std::error::Error;
+use std::fmt::Display;
 use std::io::{self, BufWriter, Write};
 use std::process::ExitCode;
 
@@ -9,17 +10,28 @@ use stet_patchlabels::{plan_site, sites, stet};
 const USAGE: &str = "usage: print-labels CAMPUS [SITE WIDTH]";
 
 fn main() -> ExitCode {
-    let args: Vec<String> = std::env::args().skip(1).collect();
-    let outcome = match args.as_slice() {
+    run().unwrap_or_else(|error| {
+        report(error);
+        ExitCode::from(2)
+    })
+}
+
+fn run() -> Result<ExitCode, Box<dyn Error>> {
+    let args: Vec<String> = std::env::args_os()
+        .skip(1)
+        .map(|arg| arg.into_string().map_err(|_| "arguments have to be UTF-8"))
+        .collect::<Result<_, _>>()?;
+
+    match args.as_slice() {
         [campus] => stet::block_on(list_sites(campus)),
         [campus, site, width] => stet::block_on(print_labels(campus, site, width)),
         _ => Err(USAGE.into()),
-    };
+    }
+}
 
-    outcome.unwrap_or_else(|error| {
-        eprintln!("{error}");
-        ExitCode::from(2)
-    })
+/// Writes a line to standard error. If that fails, the exit code is all that's left to tell with.
+fn report(message: impl Display) {
+    let _ = writeln!(io::stderr(), "{message}");
 }
 
 async fn list_sites(campus: &str) -> Result<ExitCode, Box<dyn Error>> {
@@ -44,7 +56,7 @@ async fn print_labels(campus: &str, site: &str, width: &str) -> Result<ExitCode,
     printer.flush()?;
 
     for problem in &plan.problems {
-        eprintln!("{problem}");
+        report(problem);
     }
 
     Ok(ExitCode::from(if plan.problems.is_empty() { 0 } else { 1 }))
