@@ -1,9 +1,9 @@
 # Notes
 
 ## Open questions
-- **Does a run of several cables get two labels, or two for each cable?** SPEC.md says both "a label for each end of every patch cable" and "a pair of labels for each run". We give one pair, for the run's outer ends, and list the ports between them.
-- **May a run leave its site?** SPEC.md only speaks of other rooms. We allow it, and read the other site's files too when a run leads there. The run is then in both sites' plans, with the same two labels, so a technician at either site can print it.
-- **What if only one of two sites lists a cable between them?** That site's plan reports it and gives the run no labels. The other site's plan doesn't know of it, unless one of its runs leads to the first site.
+- **Does a run of several cables get two labels, or two for each cable?** SPEC.md says both "a label for each end of every patch cable" and "a pair of labels for each run". We give one pair, for the run's outer ends, and list the ports between them. So a patch cable in the middle of a run gets no label.
+- **May a run leave its site?** SPEC.md only speaks of other rooms. We allow it, and read the other site's files too when a run leads there. A run with nothing wrong is then in both sites' plans, with the same two labels, so a technician at either site can print it.
+- **Should a plan read every site, to catch a cable that only another site lists?** SPEC.md says that the library reads the picked site's files, and also that a port in two runs gets no label. If only LAB's file says `patch A.1 HQ.R1.A.1`, LAB's plan reports it. But unless HQ's own cables lead to LAB, HQ's plan doesn't know of it, and labels that port as if LAB's cable weren't there. So rules 4 to 6 hold only of the sites that a plan reads. Reading every site would close that, but then one bad file anywhere would stop every site's plan.
 
 ## Rules that must always hold
 1. No two labels have the same identifier, and an identifier means the same port whichever site was picked.

@@ -40,7 +40,7 @@ fn main() -> Result<(), Box<dyn std::error::Error>> {
 }
 ```
 
-The calls run on any executor, but they read and plan on the thread that polls them, so keep them off a UI's thread. Each call reads the files afresh.
+The calls run on any executor, but they read and plan on the thread that polls them, without yielding, so keep them off a UI's thread. Each call reads the files afresh.
 
 ## Rack files
 A campus is a folder, which has a folder for each site, and in that a file for each rack: `CAMPUS/SITE/RACK.rack`.
@@ -54,7 +54,7 @@ A campus is a folder, which has a folder for each site, and in that a file for e
 - A port is `PANEL.NUMBER` in the file's own rack, `RACK.PANEL.NUMBER` at its own site, or `SITE.RACK.PANEL.NUMBER`.
 - Names have ASCII letters, digits, `-` and `_`, and their case matters.
 - A port takes one patch cable and one trunk. A run passes through a port that has both, and ends at one that doesn't.
-- A cable can be listed at either end, or at both. One that joins two sites has to be listed at both. Another site's files are read only if a run leads there.
+- A cable can be listed at either end, or at both. One that joins two sites has to be listed at both. Another site's files are read only if a run or a spare trunk leads there.
 - A trunk that nothing is patched into is spare, and gets no labels.
 
 ## Labels and problems
@@ -82,7 +82,7 @@ Of its labels:
 - No label's text is longer than the width.
 
 Of what it's made from:
-- It takes in every rack file of the picked site, and of each site that has a folder and that the cables lead to.
+- It takes in every rack file of the picked site, and of each site that has a folder and that the cables lead to, all from the campus's folder that the caller named.
 - It has each panel and cable that those files list, and no others.
 
 Of those cables, as far as they lead from the picked site, into other sites too:
@@ -95,17 +95,18 @@ Of those cables, as far as they lead from the picked site, into other sites too:
 
 Working out a plan from the racks always finishes.
 
-The proofs start from the listings and bytes that the disk gave, so they don't cover a file that's changed after it was read. They take Stet's own libraries on trust, and say nothing of a call that fails or panics. Ids and indexes are proved to be valid, apart from four assumptions that are checked on every call, and would panic. The rules are spelled out in src/rules.stet, src/format.stet and src/campus/reads.stet.
+The proofs start from the listings and bytes that the disk gave, so they don't cover a file that's half saved, or is changed after it was read. Nor do they cover a cable that's listed only at a site that the plan doesn't read (see NOTES.md). They take Stet's own libraries on trust, and say nothing of a call that fails or panics. Ids and indexes are proved to be valid, apart from four assumptions that are checked on every call, and would panic. The rules are spelled out in src/rules.stet, src/format.stet and src/campus/reads.stet.
 
 ## What's only tested
 These are compared with a plain model on random campuses:
-- That a campus with valid files gets a plan at all, and that a site isn't read unless a run leads there.
+- That a campus with valid files gets a plan at all, whatever its names and numbers, and that a site isn't read unless cables lead there.
 - That a plan has nothing extra: no labels for a spare trunk, no other site's own runs or problems, and no report or port twice.
 - The order of runs, problems and unlabeled ports, and which of a run's labels is first.
 - The lines that `PatchedTwice` names, and that each `MissingPort`, `Unconfirmed` and `TooWide` is reported. The proof only says that such a run gets no labels, and has some report if it has a patch cable.
-- That a run between sites has the same labels in each site's plan.
+- That no two sites' plans give one port different labels.
 
 These have examples:
 - Finding the folders and files on a disk, including links and failed reads, and the list that `sites` returns.
-- Which files and lines are refused, and the wording of messages.
+- Which files and lines are refused, including comments that could hide a line, and the wording of messages.
+- That the time keeps in step with the size of the files, in ten shapes of campus.
 - The Rust caller. Its largest test has 1,000 racks and 96,000 runs, and takes about 3 seconds and 1 GB.

@@ -132,6 +132,19 @@ test "a port that's patched twice at another site costs the run its labels" {
   expect plan.problems is [:patched_twice(port, _, _)] and port.id() == "WEST.R1.A.2"
 }
 
+// This is the third open question in NOTES.md.
+test "a plan doesn't know of a cable that only a site which it doesn't read lists" {
+  write_linked_sites()
+  write("ANNEX/R1.rack", "panel A 2\ntrunk A.1 CORE.R1.A.3\npatch A.2 EAST.R1.A.1")
+  expect texts("EAST") == ["EAST.R1.A.1>WEST.R1.A.1", "WEST.R1.A.1>EAST.R1.A.1"]
+
+  // A spare trunk leads from CORE to ANNEX, so CORE's plan does.
+  plan = plan_site("campus", "CORE", 40)
+  expect plan.runs.is_empty()
+  expect plan.problems is [:patched_twice(port, _, _), :unconfirmed(_, _)]
+    and port.id() == "EAST.R1.A.1"
+}
+
 test "a disk that fails gives the whole plan or none" {
   write_headquarters()
   simulate(() => {
