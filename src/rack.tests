@@ -1,4 +1,4 @@
-import extra/ucd/breaks
+import unicode
 
 fn listed(rack: Rack) -> List<Text> {
   rack.cables.map(cable => "{cable.line} {cable.kind} {cable.from.id()} {cable.to.id()}")
@@ -40,9 +40,9 @@ test "a cable after a line separator isn't lost in a comment" {
   expect mistake_in("# Nothing follows this one.\u{2028} ") is none
 }
 
-// Goes by Unicode's tables, and not by what the parser knows.
+// Goes by Unicode's tables, and not by the parser's list: white space that isn't a gap in a line.
 fn starts_new_line(c: Char) -> Bool {
-  breaks.line_segments("a{c}b").map(segment => segment.break_kind) is [:mandatory, _]
+  c.is_space() and c != '\t' and unicode.category(c) is not :space_separator
 }
 
 test "a comment may have any character, but never hides what looks like another line" {
