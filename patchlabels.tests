@@ -132,7 +132,7 @@ test "a port that's patched twice at another site costs the run its labels" {
   expect plan.problems is [:patched_twice(port, _, _)] and port.id() == "WEST.R1.A.2"
 }
 
-// This is the third open question in NOTES.md.
+// The owner chose this limit, so that one bad file can't stop every site's plan.
 test "a plan doesn't know of a cable that only a site which it doesn't read lists" {
   write_linked_sites()
   write("ANNEX/R1.rack", "panel A 2\ntrunk A.1 CORE.R1.A.3\npatch A.2 EAST.R1.A.1")
