@@ -90,7 +90,6 @@ pub fn sites(campus: Path) -> List<Name> fails LoadError {
   list_folders(campus).filter_map(name => Name.of(name))
 }
 
-// Reads the site's racks, and then those of each other site that its runs lead to.
 pub fn plan_site(campus: Path, site: Str, width: Width) -> Plan fails LoadError {
   claim if succeeds { rules.has_unique_ids(result.runs) }
   claim if succeeds {
@@ -102,6 +101,16 @@ pub fn plan_site(campus: Path, site: Str, width: Width) -> Plan fails LoadError 
       are_racks_for(campus, racks, site) and rules.is_plan_for(result, racks, site, width)
     }
   }
+
+  racks = load_racks(campus, site)
+  plan = Plan(racks, site, width)
+  prove are_racks_for(campus, racks, site) and rules.is_plan_for(plan, racks, site, width)
+  plan
+}
+
+// Reads the site's racks, and then those of each other site that its runs lead to.
+fn load_racks(campus: Path, site: Str) -> List<Rack> fails LoadError {
+  claim if succeeds { are_racks_for(campus, result, site) }
 
   // The name is looked for in the listing, since a disk that ignores case would open the folder
   // under any spelling, and each spelling would give its ports other identifiers.
@@ -144,9 +153,7 @@ pub fn plan_site(campus: Path, site: Str, width: Width) -> Plan fails LoadError 
     reach.is_complete(reached, cables, port)
   }
 
-  plan = Plan(racks, site, width)
-  prove are_racks_for(campus, racks, site) and rules.is_plan_for(plan, racks, site, width)
-  plan
+  racks
 }
 
 fn load_sites(campus: Path, names: [Name]) -> List<Rack> fails LoadError {
