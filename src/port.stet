@@ -20,6 +20,13 @@ pub fn is_name(text: Str) -> Bool {
 // Returns the port's identifier, such as `HQ.R1.A.7`.
 export fn Port.id(self) -> Text { "{@site}.{@rack}.{@panel}.{@number}" }
 
+// Returns the port's address for a reader at `here`. It leaves out the site if that's the same, and
+// then the rack too if that is.
+pub fn Port.address_from(self, here: Port) -> Text {
+  if @site != here.site { return @id() }
+  if @rack != here.rack { "{@rack}.{@panel}.{@number}" } else { "{@panel}.{@number}" }
+}
+
 // Reads `PANEL.PORT`, `RACK.PANEL.PORT` or `SITE.RACK.PANEL.PORT`. The parts that are left out are
 // `site` and `rack`.
 pub fn parse(text: Str, site: Name, rack: Name) -> Port? {

@@ -32,6 +32,11 @@ test "an identifier reads back as its port, from any rack" (port: Port) {
   expect parse(port.id(), "elsewhere", "other") == port
 }
 
+test "a short address reads back as its port, where it's printed" (here: Port, drawn: Port) {
+  port = Port { ..drawn, site: each(here.site, drawn.site), rack: each(here.rack, drawn.rack) }
+  expect parse(port.address_from(here), here.site, here.rack) == port
+}
+
 test "names that run together still give different identifiers" {
   expect id_of("A1.1") != id_of("A.11")
   expect id_of("R-1.A.1") != id_of("R.1-A.1")
