@@ -7,8 +7,10 @@ import system
 import ./src/campus { LoadError, OnDisk, RackFiles }
 import ./src/label { Width }
 import ./src/plan { Plan }
+import ./src/plug_plan { PlugPlan }
 import ./src/rack { Rack }
 import ./src/rules
+import ./src/stock { LineCount, Stock }
 
 // Lists the sites in a campus's folder, in order.
 export fn sites(folder: Str) waits -> List<Text> fails LoadError {
@@ -42,4 +44,14 @@ export fn plan_site(folder: Str, site: Str, width: Width) waits -> Plan fails Lo
   }
 
   with RackFiles = OnDisk {} { campus.plan_site(system.any_path(folder), site, width) }
+}
+
+// Reads the same files as `plan_site`, and returns a pair of labels for each patch cable that has a
+// plug at the site, along with the problems that it found. A label has room for `lines` lines of
+// `width` characters.
+export fn plan_plugs(folder: Str, site: Str, width: Width, lines: LineCount) waits -> PlugPlan
+    fails LoadError {
+  with RackFiles = OnDisk {} {
+    campus.plan_plugs(system.any_path(folder), site, Stock { width, lines })
+  }
 }

@@ -7,10 +7,12 @@ import printf
 import ./format
 import ./label { Width }
 import ./plan { Plan }
+import ./plug_plan { PlugPlan }
 import ./port { Name, Port }
 import ./rack { Rack }
 import ./reach { Reach }
 import ./rules
+import ./stock { Stock }
 
 // All that the library does outside itself is to read below the campus's folder.
 pub port RackFiles {
@@ -106,6 +108,10 @@ pub fn plan_site(campus: Path, site: Str, width: Width) -> Plan fails LoadError 
   plan = Plan(racks, site, width)
   prove are_racks_for(campus, racks, site) and rules.is_plan_for(plan, racks, site, width)
   plan
+}
+
+pub fn plan_plugs(campus: Path, site: Str, stock: Stock) -> PlugPlan fails LoadError {
+  PlugPlan(load_racks(campus, site), site, stock)
 }
 
 // Reads the site's racks, and then those of each other site that its runs lead to.

@@ -1,13 +1,14 @@
-// The reasons why a run gets no labels.
+// The reasons why a run or a patch cable gets no labels.
 
 part problem/proofs
 
 import ./circuit { Circuit }
+import ./label { Width }
 import ./port { Port, PortNumber }
 import ./rack { Cable, Kind, Line, Rack }
 import ./rules
 
-// A reason why a run gets no labels.
+// A reason why a run or a patch cable gets no labels.
 pub type Problem =
   // These lines connect one side of the port to different places.
   | patched_twice(port: Port, kind: Kind, lines: List<Line>)
@@ -21,6 +22,9 @@ pub type Problem =
   | unconfirmed(far: Port, line: Line)
   // The labels for the run between these ports would be `needed` characters long.
   | too_wide(first: Port, last: Port, needed: Size)
+  // The plug labels for the patch cable between these ports don't fit the stock. `needed` is the
+  // least width at which both would, on the same number of lines.
+  | stock_too_small(first: Port, last: Port, needed: Width)
 
 pub Problem is Shown {
   fn text(self) -> Text {
@@ -33,6 +37,8 @@ pub Problem is Shown {
       :unconfirmed(far, line) => "{line}: site {far.site} doesn't list this cable to {far.id()}"
       :too_wide(first, last, needed) =>
         "the labels for {first.id()} and {last.id()} need a width of {needed}"
+      :stock_too_small(first, last, needed) =>
+        "the labels for the cable from {first.id()} to {last.id()} need a width of {needed}"
     }
   }
 }
@@ -129,7 +135,11 @@ fn is_also_about(problem: Problem, other: Port) -> Bool {
   match problem {
     :missing_rack(port, _) => port.site == other.site and port.rack == other.rack
     :missing_port(port, _) => port == other
-    :patched_twice(_, _, _) | :looped(_) | :unconfirmed(_, _) | :too_wide(_, _, _) => false
+    :patched_twice(_, _, _)
+      | :looped(_)
+      | :unconfirmed(_, _)
+      | :too_wide(_, _, _)
+      | :stock_too_small(_, _, _) => false
   }
 }
 

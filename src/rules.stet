@@ -267,6 +267,8 @@ pub spec fn is_true(problem: Problem, racks: [Rack], width: Int) -> Bool {
       and are_connected(cables, first, last)
       and needed == label_size(first, last)
       and needed > width
+    // A run plan never has this one.
+    :stock_too_small(_, _, _) => false
   }
 }
 
@@ -283,6 +285,7 @@ pub spec fn is_about(problem: Problem, port: Port) -> Bool {
       | :missing_port(named, _)
       | :unconfirmed(named, _)
       | :too_wide(named, _, _) => named == port
+    :stock_too_small(first, last, _) => first == port or last == port
   }
 }
 

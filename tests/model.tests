@@ -144,6 +144,7 @@ fn expect_plan(site: Str, width: Int, expected: Outcome) {
     :missing_port(port, line) => "no_port {port.id()} {line}"
     :unconfirmed(far, line) => "unconfirmed {far.id()} {line}"
     :too_wide(first, last, needed) => "wide {first.id()} {last.id()} {needed}"
+    :stock_too_small(first, last, needed) => "small {first.id()} {last.id()} {needed}"
   })
 
   for group in expected.problems {

@@ -1,0 +1,78 @@
+// Decides which of a site's patch cables get labels for their plugs.
+
+import ./circuit { Circuit }
+import ./plug { Plug, PlugLabel }
+import ./port { Port }
+import ./problem { Inventory, Problem }
+import ./rack { Rack }
+import ./stock { Stock, least_width }
+
+// The labels for the two plugs of a patch cable. The first is for its lesser port.
+pub data PlugPair { first: PlugLabel, last: PlugLabel }
+
+// The plug labels to print, and what has to be mended before the rest can be printed.
+pub data PlugPlan {
+  pairs: List<PlugPair> = [],
+  problems: List<Problem> = [],
+  // The ports that are connected to a mistake, and then those of each cable that doesn't fit.
+  unlabeled: List<Port> = [],
+}
+
+pub fn PlugPlan.new(racks: [Rack], site: Str, stock: Stock) -> PlugPlan {
+  inventory = Inventory(racks)
+  var plan = PlugPlan {}, plugs = List<Plug>()
+  for each in circuit.trace(racks.flat_map(rack => rack.cables), site) {
+    problems = problem.find(each, inventory)
+    if problems.is_empty() {
+      plugs.append(
+        lesser_plugs(each).filter(plug => plug.own.site == site or plug.other.site == site)
+      )
+    } else {
+      plan.problems.append(problems)
+      plan.unlabeled.extend(each.ports)
+    }
+  }
+
+  plugs.sort_with((a, b) => least_port_at(site, a) < least_port_at(site, b))
+  for plug in plugs { plan.add(plug, stock) }
+  plan
+}
+
+// Returns one plug for each patch cable of a run, which is the one in its lesser port.
+fn lesser_plugs(run: Circuit) -> List<Plug> {
+  :straight(ports) = run.shape else panic("any other shape is a problem")
+  (first, last) = (ports[0], ports[ports.size - 1])
+
+  // Patch cables and trunks take turns along a run, and either may come first.
+  var is_patch =
+    run.cables.any(cable => cable.kind is :patch and (cable.from == first or cable.to == first))
+  var plugs = List<Plug>()
+  for i in 1..ports.size {
+    if is_patch {
+      plug = Plug { own: ports[i - 1], other: ports[i], end_beyond: last, end_behind: first }
+      plugs.push(if plug.own < plug.other { plug } else { plug.opposite() })
+    }
+
+    is_patch = not is_patch
+  }
+
+  plugs
+}
+
+fn least_port_at(site: Str, lesser: Plug) -> read Port {
+  if lesser.own.site == site { lesser.own } else { lesser.other }
+}
+
+// Labels both plugs of a cable, or neither.
+fn PlugPlan.add(edit self, lesser: Plug, stock: Stock) {
+  greater = lesser.opposite()
+  (first, last) = (lesser.parts(), greater.parts())
+  if stock.holds(first) and stock.holds(last) {
+    @pairs.push(PlugPair { first: PlugLabel(lesser, stock), last: PlugLabel(greater, stock) })
+  } else {
+    @problems.push(
+      :stock_too_small(lesser.own, lesser.other, least_width(first, last, stock.lines))
+    )
+    @unlabeled.extend([lesser.own, lesser.other])
+  }
+}

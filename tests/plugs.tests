@@ -1,0 +1,113 @@
+// Examples of plug labels, from the files to the lines that are printed.
+
+import system { FakeDisk }
+import ../patchlabels
+
+with Fs, Disk, FileInfo, FileControl = FakeDisk.new()
+
+// Writes a rack's file, whose lines are separated by semicolons.
+fn write(rack: Str, lines: Str) {
+  Fs.write_file("campus/{rack}.rack", lines.replace(";", "\n"))
+}
+
+// One run goes from HQ.R1.SW.1, by way of R2, to LAB.R1.SRV.1, and another stays on HQ's switch.
+fn write_campus(more_at_hq: Str = "", more_at_lab: Str = "") {
+  write(
+    "HQ/R1",
+    "panel SW 48; panel A 24; patch SW.1 A.1; trunk A.1 R2.A.1; patch SW.2 SW.10; {more_at_hq}",
+  )
+  write("HQ/R2", "panel A 24; panel B 24; patch A.1 B.7; trunk B.7 LAB.R1.A.1")
+  write("LAB/R1", "panel A 24; panel SRV 4; trunk A.1 HQ.R2.B.7; patch A.1 SRV.1; {more_at_lab}")
+}
+
+// A plan as text, with ` / ` between the lines of a label.
+data Printed {
+  pairs: List<(Text, Text)> = [],
+  problems: List<Text> = [],
+  unlabeled: List<Text> = [],
+}
+
+fn printed(site: Str, width: Int, lines: Int) -> Printed {
+  plan = patchlabels.plan_plugs("campus", site, width, lines)
+  Printed {
+    pairs: plan.pairs.map(pair => (pair.first.lines.join(" / "), pair.last.lines.join(" / "))),
+    problems: plan.problems.map(problem => "{problem}"),
+    unlabeled: plan.unlabeled.map(port => port.id()),
+  }
+}
+
+const on_one_line: List<(Text, Text)> = [
+  ("HQ.R1.A.1>SW.1<<LAB.R1.SRV.1", "HQ.R1.SW.1>A.1>>LAB.R1.SRV.1"),
+  ("HQ.R1.SW.2>SW.10", "HQ.R1.SW.10>SW.2"),
+  ("HQ.R2.A.1>B.7>>LAB.R1.SRV.1<<R1.SW.1", "HQ.R2.B.7>A.1>>R1.SW.1<<LAB.R1.SRV.1"),
+]
+
+const narrow: List<(Text, Text)> = [
+  ("HQ.R1.A.1>SW.1 / <<LAB.R1.SRV.1", "HQ.R1.SW.1>A.1 / >>LAB.R1.SRV.1"),
+  ("HQ.R1.SW.2>SW.10", "HQ.R1.SW.10>SW.2"),
+  ("HQ.R2.A.1>B.7 / >>LAB.R1.SRV.1 / <<R1.SW.1", "HQ.R2.B.7>A.1 / >>R1.SW.1 / <<LAB.R1.SRV.1"),
+]
+
+test "each patch cable with a plug at the site gets a pair" {
+  write_campus()
+  expect printed("HQ", 60, 1) == Printed { pairs: on_one_line }
+  expect printed("LAB", 16, 3)
+    == Printed { pairs: [("LAB.R1.A.1>SRV.1 / <<HQ.R1.SW.1", "LAB.R1.SRV.1>A.1 / >>HQ.R1.SW.1")] }
+}
+
+test "being too wide for run labels is no problem" {
+  write_campus()
+  expect patchlabels.plan_site("campus", "HQ", 16).problems
+    is [:too_wide(_, _, _), :too_wide(_, _, _)]
+  expect printed("HQ", 16, 3) == Printed { pairs: narrow }
+}
+
+test "if one label of a cable doesn't fit, neither is given" {
+  write_campus()
+  expect printed("HQ", 22, 2) == Printed {
+    pairs: [narrow[0], narrow[1]],
+    problems: ["the labels for the cable from HQ.R2.A.1 to HQ.R2.B.7 need a width of 23"],
+    unlabeled: ["HQ.R2.A.1", "HQ.R2.B.7"],
+  }
+
+  wider = ("HQ.R2.A.1>B.7 / >>LAB.R1.SRV.1<<R1.SW.1", "HQ.R2.B.7>A.1>>R1.SW.1 / <<LAB.R1.SRV.1")
+  expect printed("HQ", 23, 2) == Printed { pairs: [narrow[0], narrow[1], wider] }
+}
+
+test "a part that's longer than the width isn't split" {
+  write_campus()
+  expect printed("HQ", 13, 4) == Printed {
+    pairs: [("HQ.R1.SW.2 / >SW.10", "HQ.R1.SW.10 / >SW.2")],
+    problems: [
+      "the labels for the cable from HQ.R1.A.1 to HQ.R1.SW.1 need a width of 14",
+      "the labels for the cable from HQ.R2.A.1 to HQ.R2.B.7 need a width of 14",
+    ],
+    unlabeled: ["HQ.R1.A.1", "HQ.R1.SW.1", "HQ.R2.A.1", "HQ.R2.B.7"],
+  }
+}
+
+test "no cable that's connected to a mistake gets labels" {
+  write_campus(more_at_hq: "patch SW.2 SW.11")
+  expect printed("HQ", 60, 1) == Printed {
+    pairs: [on_one_line[0], on_one_line[2]],
+    problems: ["HQ.R1.SW.2 has more than one patch cable: HQ/R1.rack:5, HQ/R1.rack:6"],
+    unlabeled: ["HQ.R1.SW.2", "HQ.R1.SW.10", "HQ.R1.SW.11"],
+  }
+}
+
+test "a cable between two racks gets one pair, though both list it" {
+  write("HQ/R1", "panel SW 48; patch SW.5 R2.A.5")
+  write("HQ/R2", "panel A 24; patch A.5 R1.SW.5; trunk A.5 FL1.WALL.12")
+  write("HQ/FL1", "panel WALL 48")
+  expect printed("HQ", 20, 2) == Printed {
+    pairs: [("HQ.R1.SW.5>R2.A.5 / >>FL1.WALL.12", "HQ.R2.A.5>R1.SW.5 / <<FL1.WALL.12")],
+  }
+}
+
+test "a cable between two sites goes by its port at the picked one" {
+  write("HQ/R1", "panel A 2; patch A.1 LAB.R1.A.9; patch A.2 LAB.R1.A.1")
+  write("LAB/R1", "panel A 9; patch A.9 HQ.R1.A.1; patch A.1 HQ.R1.A.2")
+  pairs = printed("HQ", 60, 1).pairs
+  expect pairs.map(pair => pair.0) == ["HQ.R1.A.1>LAB.R1.A.9", "HQ.R1.A.2>LAB.R1.A.1"]
+  expect printed("LAB", 60, 1).pairs == pairs.reversed()
+}
