@@ -7,7 +7,7 @@ import system
 import ./src/campus { LoadError, OnDisk, RackFiles }
 import ./src/label { Width }
 import ./src/plan { Plan }
-import ./src/plug_plan { PlugPlan }
+import ./src/plug_plan { PlugPlan, Scope }
 import ./src/rack { Rack }
 import ./src/rules
 import ./src/stock { LineCount, Stock }
@@ -47,11 +47,16 @@ export fn plan_site(folder: Str, site: Str, width: Width) waits -> Plan fails Lo
 }
 
 // Reads the same files as `plan_site`, and returns a pair of labels for each patch cable that has a
-// plug at the site, along with the problems that it found. A label has room for `lines` lines of
-// `width` characters.
-export fn plan_plugs(folder: Str, site: Str, width: Width, lines: LineCount) waits -> PlugPlan
-    fails LoadError {
+// plug at the site, or in `rack` if that's given, along with the problems that it found. A label
+// has room for `lines` lines of `width` characters.
+export fn plan_plugs(
+  folder: Str,
+  site: Str,
+  width: Width,
+  lines: LineCount,
+  rack: Str?,
+) waits -> PlugPlan fails LoadError {
   with RackFiles = OnDisk {} {
-    campus.plan_plugs(system.any_path(folder), site, Stock { width, lines })
+    campus.plan_plugs(system.any_path(folder), Scope { site, rack }, Stock { width, lines })
   }
 }

@@ -7,7 +7,7 @@ import printf
 import ./format
 import ./label { Width }
 import ./plan { Plan }
-import ./plug_plan { PlugPlan }
+import ./plug_plan { PlugPlan, Scope }
 import ./port { Name, Port }
 import ./rack { Rack }
 import ./reach { Reach }
@@ -67,6 +67,8 @@ pub type LoadError =
   | unreadable(path: Text, reason: Text)
   // The call was canceled, or a read gave no answer.
   | interrupted
+  // The rack that was picked has no file at the site.
+  | unknown_rack(site: Text, name: Text)
 
 pub LoadError is Shown {
   fn text(self) -> Text {
@@ -76,6 +78,7 @@ pub LoadError is Shown {
       :bad_line(bad) => "{bad}"
       :unreadable(path, reason) => "{path}: {reason}"
       :interrupted => "reading the rack files was interrupted"
+      :unknown_rack(site, name) => "there's no rack named {name} at site {site}"
     }
   }
 }
@@ -110,8 +113,14 @@ pub fn plan_site(campus: Path, site: Str, width: Width) -> Plan fails LoadError 
   plan
 }
 
-pub fn plan_plugs(campus: Path, site: Str, stock: Stock) -> PlugPlan fails LoadError {
-  PlugPlan(load_racks(campus, site), site, stock)
+pub fn plan_plugs(campus: Path, scope: Scope, stock: Stock) -> PlugPlan fails LoadError {
+  racks = load_racks(campus, scope.site)
+  if scope.rack is some(name)
+      and not racks.any(rack => rack.site == scope.site and rack.name == name) {
+    fail :unknown_rack(scope.site, name)
+  }
+
+  PlugPlan(racks, scope, stock)
 }
 
 // Reads the site's racks, and then those of each other site that its runs lead to.

@@ -18,22 +18,29 @@ pub data PlugPlan {
   unlabeled: List<Port> = [],
 }
 
-pub fn PlugPlan.new(racks: [Rack], site: Str, stock: Stock) -> PlugPlan {
+// What the technician picked, which is a whole site or one of its racks.
+pub data Scope { site: Str, rack: Str? }
+
+fn Scope.has(self, port: Port) -> Bool {
+  port.site == @site and (@rack is none or @rack == port.rack)
+}
+
+pub fn PlugPlan.new(racks: [Rack], scope: Scope, stock: Stock) -> PlugPlan {
   inventory = Inventory(racks)
   var plan = PlugPlan {}, plugs = List<Plug>()
-  for each in circuit.trace(racks.flat_map(rack => rack.cables), site) {
+  for each in circuit.trace(racks.flat_map(rack => rack.cables), scope.site) {
+    if not each.ports.any(port => scope.has(port)) { continue }
     problems = problem.find(each, inventory)
     if problems.is_empty() {
-      plugs.append(
-        lesser_plugs(each).filter(plug => plug.own.site == site or plug.other.site == site)
-      )
+      plugs.append(lesser_plugs(each).filter(plug => scope.has(plug.own) or scope.has(plug.other)))
     } else {
       plan.problems.append(problems)
       plan.unlabeled.extend(each.ports)
     }
   }
 
-  plugs.sort_with((a, b) => least_port_at(site, a) < least_port_at(site, b))
+  // The order goes by the site, so that picking a rack never changes it.
+  plugs.sort_with((a, b) => least_port_at(scope.site, a) < least_port_at(scope.site, b))
   for plug in plugs { plan.add(plug, stock) }
   plan
 }

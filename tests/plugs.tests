@@ -27,8 +27,8 @@ data Printed {
   unlabeled: List<Text> = [],
 }
 
-fn printed(site: Str, width: Int, lines: Int) -> Printed {
-  plan = patchlabels.plan_plugs("campus", site, width, lines)
+fn printed(site: Str, width: Int, lines: Int, rack: Str? = none) -> Printed {
+  plan = patchlabels.plan_plugs("campus", site, width, lines, rack)
   Printed {
     pairs: plan.pairs.map(pair => (pair.first.lines.join(" / "), pair.last.lines.join(" / "))),
     problems: plan.problems.map(problem => "{problem}"),
@@ -95,13 +95,15 @@ test "no cable that's connected to a mistake gets labels" {
   }
 }
 
-test "a cable between two racks gets one pair, though both list it" {
+test "a cable between two racks gets one pair, in either rack and in no other" {
   write("HQ/R1", "panel SW 48; patch SW.5 R2.A.5")
   write("HQ/R2", "panel A 24; patch A.5 R1.SW.5; trunk A.5 FL1.WALL.12")
   write("HQ/FL1", "panel WALL 48")
-  expect printed("HQ", 20, 2) == Printed {
+  expect printed("HQ", 20, 2, rack: each(none, some("R1"), some("R2"))) == Printed {
     pairs: [("HQ.R1.SW.5>R2.A.5 / >>FL1.WALL.12", "HQ.R2.A.5>R1.SW.5 / <<FL1.WALL.12")],
   }
+
+  expect printed("HQ", 20, 2, rack: "FL1") == Printed {}
 }
 
 test "a cable between two sites goes by its port at the picked one" {
@@ -110,4 +112,67 @@ test "a cable between two sites goes by its port at the picked one" {
   pairs = printed("HQ", 60, 1).pairs
   expect pairs.map(pair => pair.0) == ["HQ.R1.A.1>LAB.R1.A.9", "HQ.R1.A.2>LAB.R1.A.1"]
   expect printed("LAB", 60, 1).pairs == pairs.reversed()
+}
+
+test "a rack gets only its own cables, and no word of another's that doesn't fit" {
+  write_campus()
+  expect printed("HQ", 16, 3, rack: "R2") == Printed { pairs: [narrow[2]] }
+  expect printed("HQ", 22, 2, rack: "R1") == Printed { pairs: [narrow[0], narrow[1]] }
+}
+
+test "a rack isn't told of a mistake on cabling that doesn't reach it" {
+  write_campus(more_at_hq: "patch SW.2 SW.11")
+  expect printed("HQ", 60, 1, rack: "R2") == Printed { pairs: [on_one_line[2]] }
+}
+
+test "a rack is told of a mistake on its cabling, wherever that lies" {
+  write_campus(more_at_lab: "patch A.1 SRV.2")
+  expect printed("HQ", 60, 1, rack: "R1") == Printed {
+    pairs: [on_one_line[1]],
+    problems: ["LAB.R1.A.1 has more than one patch cable: LAB/R1.rack:4, LAB/R1.rack:5"],
+    unlabeled: [
+      "HQ.R1.A.1",
+      "HQ.R1.SW.1",
+      "HQ.R2.A.1",
+      "HQ.R2.B.7",
+      "LAB.R1.A.1",
+      "LAB.R1.SRV.1",
+      "LAB.R1.SRV.2",
+    ],
+  }
+}
+
+test "a rack has to have a file at the picked site, though that may be empty" {
+  write_campus(more_at_hq: "patch SW.9 R9.A.1")
+  write("HQ/R3", "")
+  write("LAB/R4", "")
+  expect printed("HQ", 16, 3, rack: "R3") == Printed {}
+
+  name = each("R9", "R4", "r1", "", "R1.rack", "../LAB/R1")
+  _ = printed("HQ", 16, 3, rack: name) catch e {
+    expect e == :unknown_rack("HQ", name) and "{e}" == "there's no rack named {name} at site HQ"
+    return
+  }
+
+  panic("it was given a plan")
+}
+
+test "it fails as the site's run plan does, whichever rack is picked" {
+  write_campus(more_at_lab: "junk")
+  write("HQ/R3", "panel A 2; patch A.1 A.2")
+  rack = each(none, some("R3"), some("R9"))
+  expect printed("HQ", 16, 3, rack) fails :bad_line(_)
+  expect printed("ANNEX", 16, 3, rack) fails :unknown_site("ANNEX")
+}
+
+test "a disk that fails gives the whole plan or none, and never makes a rack look unknown" {
+  write_campus()
+  simulate(() => {
+    found = printed("HQ", 16, 3, rack: "R2") catch e {
+      expect e is :unreadable(_, _) | :interrupted
+      return
+    }
+
+    expect found == Printed { pairs: [narrow[2]] }
+  })
 }
