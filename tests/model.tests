@@ -4,11 +4,13 @@
 import random
 import system { FakeDisk }
 import ../patchlabels
+import ../src/port { Port }
+import ../src/problem { Problem }
 import ./campuses { Address, Wire, kinds, random_wires, rack_names, site_names }
 
 with Fs, Disk, FileInfo, FileControl = FakeDisk.new()
 
-fn far_ends(wires: [Wire], port: Address, kind: Str) -> Set<Address> {
+pub fn far_ends(wires: [Wire], port: Address, kind: Str) -> Set<Address> {
   var found = Set<Address>()
   for wire in wires {
     if wire.kind == kind and wire.a == port { found.add(wire.b) }
@@ -18,7 +20,7 @@ fn far_ends(wires: [Wire], port: Address, kind: Str) -> Set<Address> {
   found
 }
 
-fn connected(wires: [Wire], ports: Set<Address>) -> Set<Address> {
+pub fn connected(wires: [Wire], ports: Set<Address>) -> Set<Address> {
   var more = copy ports
   for wire in wires {
     if ports.has(wire.a) or ports.has(wire.b) { more.extend([wire.a, wire.b]) }
@@ -27,12 +29,12 @@ fn connected(wires: [Wire], ports: Set<Address>) -> Set<Address> {
   if more.size == ports.size { more } else { connected(wires, more) }
 }
 
-fn ports_at(wires: [Wire], site: Str) -> Set<Address> {
+pub fn ports_at(wires: [Wire], site: Str) -> Set<Address> {
   Set.of(wires.flat_map(wire => [wire.a, wire.b]).filter(port => port.site == site))
 }
 
 // Returns `site`, and each site that its cables lead to.
-fn loaded_sites(all: [Wire], site: Str) -> Set<Text> {
+pub fn loaded_sites(all: [Wire], site: Str) -> Set<Text> {
   var loaded = Set.of([copy site])
   for _ in site_names {
     wires = all.filter(wire => loaded.has(wire.site))
@@ -47,7 +49,7 @@ fn is_listed_by(wires: [Wire], wire: Wire, site: Str) -> Bool {
 }
 
 // Lists a run's ports, from one of its ends to the other.
-fn walk(wires: [Wire], start: Address) -> List<Address> {
+pub fn walk(wires: [Wire], start: Address) -> List<Address> {
   var path: List<Address> = [start]
   loop {
     neighbors = kinds.flat_map(kind => far_ends(wires, path[path.size - 1], kind).keys())
@@ -56,16 +58,17 @@ fn walk(wires: [Wire], start: Address) -> List<Address> {
   }
 }
 
-fn ids(ports: [Address]) -> List<Text> { ports.map(port => "{port}") }
+pub fn ids(ports: [Address]) -> List<Text> { ports.map(port => "{port}") }
 
-data Outcome {
-  runs: List<Text> = [],
+pub data Outcome {
+  // The pairs of labels.
+  pairs: List<Text> = [],
   // The problems of each set of connected ports. They're sorted, since they may be in any order.
   problems: List<List<Text>> = [],
   unlabeled: List<Text> = [],
 }
 
-fn faults(wires: [Wire], ports: [Address], ends: [Address]) -> List<Text> {
+pub fn faults(wires: [Wire], ports: [Address], ends: [Address]) -> List<Text> {
   var found = List<Text>()
   for port in ports {
     for kind in kinds {
@@ -109,7 +112,7 @@ fn model(all: [Wire], site: Str, width: Int) -> Outcome {
       (a, b) = (ends[0], ends[1])
       needed = "{a}>{b}".size
       if needed <= width {
-        outcome.runs.push("{a} {a}>{b} {a} {b}, {b} {b}>{a} {b} {a}, {ids(walk(wires, a))}")
+        outcome.pairs.push("{a} {a}>{b} {a} {b}, {b} {b}>{a} {b} {a}, {ids(walk(wires, a))}")
       } else {
         problems.push("wide {a} {b} {needed}")
       }
@@ -130,13 +133,17 @@ fn expect_plan(site: Str, width: Int, expected: Outcome) {
     "{labels.join(", ")}, {run.ports.map(port => port.id())}"
   })
 
-  expect runs == expected.runs
-  expect plan.unlabeled.map(port => port.id()) == expected.unlabeled
+  expect runs == expected.pairs
+  expect_reports(plan.problems, plan.unlabeled, expected)
+}
+
+pub fn expect_reports(reported: [Problem], unlabeled: [Port], expected: Outcome) {
+  expect unlabeled.map(port => port.id()) == expected.unlabeled
 
   // Whatever the model says, nobody should have to read the same message twice.
-  expect Set.of(plan.problems.map(problem => "{problem}")).size == plan.problems.size
+  expect Set.of(reported.map(problem => "{problem}")).size == reported.size
 
-  var problems = plan.problems.map(problem => match problem {
+  var problems = reported.map(problem => match problem {
     :patched_twice(port, kind, lines) =>
       "twice {port.id()} {kind} {lines.map(line => "{line}").sorted()}"
     :looped(ports) => "loop {ports.map(port => port.id())}"
@@ -155,7 +162,7 @@ fn expect_plan(site: Str, width: Int, expected: Outcome) {
   expect problems == []
 }
 
-fn write_campus(wires: [Wire], seed: Int) {
+pub fn write_campus(wires: [Wire], seed: Int) {
   var rng = random.new(seed)
   for site in site_names {
     for rack in rack_names(site) {
@@ -199,8 +206,8 @@ test "no identifier is on two different labels, whichever sites are picked" (see
 
 test "the random campuses have labels, and every kind of problem" {
   outcomes = List.filled_by(120, n => model(random_wires(n), site_names[n % 3], 17 + n % 7))
-  expect outcomes.count(outcome => not outcome.runs.is_empty()) >= 30
-  expect outcomes.count(outcome => outcome.runs.size > 1) >= 5
+  expect outcomes.count(outcome => not outcome.pairs.is_empty()) >= 30
+  expect outcomes.count(outcome => outcome.pairs.size > 1) >= 5
   expect outcomes.count(outcome => outcome.problems.size > 1) >= 30
 
   problems = outcomes.flat_map(outcome => outcome.problems.flat_map(group => group))

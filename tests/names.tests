@@ -43,4 +43,8 @@ test "valid files get their labels, whatever their names and numbers" (seed: Int
   plan = patchlabels.plan_site("campus", site, Int.max_value())
   expect plan.runs.map(run => run.first.text).sorted() == expected.sorted()
   expect plan.problems.is_empty()
+
+  plugs = patchlabels.plan_plugs("campus", site, Int.max_value(), Int.max_value(), none)
+  expect plugs.pairs.map(pair => "{pair.first.id}>{pair.last.id}").sorted() == expected.sorted()
+  expect plugs.problems.is_empty()
 }
