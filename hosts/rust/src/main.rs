@@ -1,13 +1,13 @@
-//! A small stand-in for the printer's program, which writes each label as a line of text.
+//! A small stand-in for the printer's program, which writes each label as text.
 
 use std::error::Error;
 use std::fmt::Display;
 use std::io::{self, BufWriter, Write};
 use std::process::ExitCode;
 
-use stet_patchlabels::{plan_site, sites, stet};
+use stet_patchlabels::{plan_plugs, plan_site, sites, stet, Problem};
 
-const USAGE: &str = "usage: print-labels CAMPUS [SITE WIDTH]";
+const USAGE: &str = "usage: print-labels CAMPUS [SITE WIDTH [LINES [RACK]]]";
 
 fn main() -> ExitCode {
     run().unwrap_or_else(|error| {
@@ -25,6 +25,12 @@ fn run() -> Result<ExitCode, Box<dyn Error>> {
     match args.as_slice() {
         [campus] => stet::block_on(list_sites(campus)),
         [campus, site, width] => stet::block_on(print_labels(campus, site, width)),
+        [campus, site, width, lines] => {
+            stet::block_on(print_plugs(campus, site, width, lines, None))
+        }
+        [campus, site, width, lines, rack] => {
+            stet::block_on(print_plugs(campus, site, width, lines, Some(rack)))
+        }
         _ => Err(USAGE.into()),
     }
 }
@@ -42,12 +48,9 @@ async fn list_sites(campus: &str) -> Result<ExitCode, Box<dyn Error>> {
     Ok(ExitCode::SUCCESS)
 }
 
-/// Prints the site's labels, and reports its problems on standard error. Exits with 1 if it has any.
+/// Prints the site's run labels, one to a line, and reports its problems.
 async fn print_labels(campus: &str, site: &str, width: &str) -> Result<ExitCode, Box<dyn Error>> {
-    let width = width
-        .parse()
-        .map_err(|_| "WIDTH has to be a whole number")?;
-    let plan = plan_site(campus, site, width).await?;
+    let plan = plan_site(campus, site, number("WIDTH", width)?).await?;
 
     let mut printer = BufWriter::new(io::stdout().lock());
     for run in &plan.runs {
@@ -55,9 +58,41 @@ async fn print_labels(campus: &str, site: &str, width: &str) -> Result<ExitCode,
     }
     printer.flush()?;
 
-    for problem in &plan.problems {
+    Ok(report_problems(&plan.problems))
+}
+
+/// Prints the lines of each plug label and then an empty line, and reports the problems.
+async fn print_plugs(
+    campus: &str,
+    site: &str,
+    width: &str,
+    lines: &str,
+    rack: Option<&str>,
+) -> Result<ExitCode, Box<dyn Error>> {
+    let (width, lines) = (number("WIDTH", width)?, number("LINES", lines)?);
+    let plan = plan_plugs(campus, site, width, lines, rack).await?;
+
+    let mut printer = BufWriter::new(io::stdout().lock());
+    for pair in &plan.pairs {
+        for label in [&pair.first, &pair.last] {
+            writeln!(printer, "{}\n", label.lines.join("\n"))?;
+        }
+    }
+    printer.flush()?;
+
+    Ok(report_problems(&plan.problems))
+}
+
+fn number(name: &str, arg: &str) -> Result<i64, String> {
+    arg.parse()
+        .map_err(|_| format!("{name} has to be a whole number"))
+}
+
+/// Writes the problems to standard error. The exit code is 1 if there are any.
+fn report_problems(problems: &[Problem]) -> ExitCode {
+    for problem in problems {
         report(problem);
     }
 
-    Ok(ExitCode::from(if plan.problems.is_empty() { 0 } else { 1 }))
+    ExitCode::from(if problems.is_empty() { 0 } else { 1 })
 }

@@ -57,6 +57,42 @@ fn a_failure_prints_no_labels() {
 }
 
 #[test]
+fn each_plug_label_of_a_rack_is_followed_by_an_empty_line() {
+    let labels = "HQ.R2.A.1>SRV.1\n<<R1.SW.1\n\nHQ.R2.SRV.1>A.1\n>>R1.SW.1\n\n\
+                  HQ.R2.A.2>SRV.2\n<<R1.SW.2\n\nHQ.R2.SRV.2>A.2\n>>R1.SW.2\n\n";
+    assert_eq!(
+        run(&[CAMPUS, "HQ", "16", "3", "R2"]),
+        (0, labels.into(), "".into())
+    );
+}
+
+#[test]
+fn a_site_has_the_same_problems_for_plugs_as_for_runs() {
+    let labels = "LAB.R1.A.1>SW.1\n\nLAB.R1.SW.1>A.1\n\n";
+    let (_, _, problems) = run(&[CAMPUS, "LAB", "32"]);
+    assert_eq!(
+        run(&[CAMPUS, "LAB", "16", "3"]),
+        (1, labels.into(), problems)
+    );
+}
+
+#[test]
+fn a_bad_rack_or_stock_prints_no_plug_labels() {
+    assert_eq!(
+        run(&[CAMPUS, "HQ", "16", "3", "R9"]),
+        (2, "".into(), "there's no rack named R9 at site HQ\n".into())
+    );
+    assert_eq!(
+        run(&[CAMPUS, "HQ", "16", "R2"]),
+        (2, "".into(), "LINES has to be a whole number\n".into())
+    );
+
+    let (code, labels, message) = run(&[CAMPUS, "HQ", "16", "0"]);
+    assert_eq!((code, labels.as_str()), (2, ""));
+    assert!(message.contains("lines"), "{message}");
+}
+
+#[test]
 fn an_argument_that_is_not_utf8_is_refused() {
     assert_eq!(
         run(&[OsStr::from_bytes(b"caf\xe9")]),

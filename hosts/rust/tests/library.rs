@@ -1,7 +1,7 @@
 //! Calls the library as the printer's program does, on the example campus.
 
 use stet_patchlabels::stet::{self, block_on};
-use stet_patchlabels::{plan_site, sites, Kind, LoadError, Plan, Problem};
+use stet_patchlabels::{plan_plugs, plan_site, sites, Kind, LoadError, Plan, Problem};
 
 const CAMPUS: &str = concat!(env!("CARGO_MANIFEST_DIR"), "/../../examples/campus");
 
@@ -63,6 +63,40 @@ fn an_unknown_site_is_a_failure() {
         outcome,
         Err(stet::Error::Failed(LoadError::UnknownSite { .. }))
     ));
+}
+
+#[test]
+fn a_plug_label_gives_its_four_ports_in_full() {
+    let plan = block_on(plan_plugs(CAMPUS, "HQ", 16, 3, None)).unwrap();
+    let label = &plan.pairs[0].first;
+    assert_eq!(label.id, "HQ.R1.A.1");
+    assert_eq!(label.lines, ["HQ.R1.A.1>SW.1", "<<R2.SRV.1"]);
+
+    let plug = &label.plug;
+    assert_eq!(
+        [&plug.own, &plug.other, &plug.end_beyond, &plug.end_behind].map(|port| port.id().unwrap()),
+        ["HQ.R1.A.1", "HQ.R1.SW.1", "HQ.R1.SW.1", "HQ.R2.SRV.1"]
+    );
+}
+
+#[test]
+fn a_cable_that_does_not_fit_is_told_what_width_is_needed() {
+    let plan = block_on(plan_plugs(CAMPUS, "HQ", 16, 1, Some("R2"))).unwrap();
+    assert!(plan.pairs.is_empty());
+    assert!(matches!(
+        plan.problems[0],
+        Problem::StockTooSmall { needed: 24, .. }
+    ));
+}
+
+#[test]
+fn stock_with_no_room_is_rejected() {
+    for (width, lines) in [(16, 0), (0, 3), (16, -1)] {
+        assert!(matches!(
+            block_on(plan_plugs(CAMPUS, "HQ", width, lines, None)),
+            Err(stet::Error::Call(_))
+        ));
+    }
 }
 
 #[test]
