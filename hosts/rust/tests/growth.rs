@@ -4,13 +4,22 @@ use std::fs;
 use std::path::Path;
 use std::time::{Duration, Instant};
 
-use stet_patchlabels::{plan_site, stet, Plan};
+use stet_patchlabels::{plan_plugs, plan_site, stet, Plan, PlugPlan};
 
 /// The text of each rack's file, by its `SITE/RACK`. The site that's planned is S1.
 type Campus = Vec<(String, String)>;
 
+fn runs(folder: &str) -> Plan {
+    stet::block_on(plan_site(folder, "S1", 40)).unwrap()
+}
+
+/// The stock is narrow, so that some cables fit and others are told what width they need.
+fn plugs(folder: &str) -> PlugPlan {
+    stet::block_on(plan_plugs(folder, "S1", 16, 1, None)).unwrap()
+}
+
 /// Returns the plan, and the best of three times for making it.
-fn timed_plan(name: &str, campus: Campus) -> (Plan, Duration) {
+fn timed_plan<P>(name: &str, campus: Campus, make: fn(&str) -> P) -> (P, Duration) {
     let folder = Path::new(env!("CARGO_TARGET_TMPDIR")).join(name);
     let _ = fs::remove_dir_all(&folder);
     for (rack, text) in campus {
@@ -21,7 +30,7 @@ fn timed_plan(name: &str, campus: Campus) -> (Plan, Duration) {
 
     let tries = (0..3).map(|_| {
         let start = Instant::now();
-        let plan = stet::block_on(plan_site(folder.to_str().unwrap(), "S1", 40)).unwrap();
+        let plan = make(folder.to_str().unwrap());
         (plan, start.elapsed())
     });
 
@@ -48,7 +57,7 @@ fn chain_of_sites(size: usize) -> Campus {
 
 #[test]
 fn a_run_through_two_thousand_sites() {
-    let (plan, time) = timed_plan("chain", chain_of_sites(2000));
+    let (plan, time) = timed_plan("chain", chain_of_sites(2000), runs);
     assert_eq!(plan.runs[0].first.text, "S1.R.A.1>S2000.R.A.2");
     assert!(time < Duration::from_secs(10), "it took {time:?}");
 }
@@ -91,8 +100,7 @@ fn campus(shape: &str, size: usize) -> Campus {
 
 /// With 32 times the input, a step that's quadratic takes 1,024 times as long. The limit is well
 /// under that, and leaves room for a busy machine.
-#[test]
-fn time_keeps_in_step_with_size_in_every_shape() {
+fn check_every_shape<P>(make: fn(&str) -> P) {
     for (shape, size) in [
         ("runs", 1000),
         ("loop", 1000),
@@ -105,11 +113,18 @@ fn time_keeps_in_step_with_size_in_every_shape() {
         ("star of sites", 100),
         ("chain of sites", 50),
     ] {
-        let (_, small) = timed_plan(shape, campus(shape, size));
-        let (_, large) = timed_plan(shape, campus(shape, size * 32));
+        let (_, small) = timed_plan(shape, campus(shape, size), make);
+        let (_, large) = timed_plan(shape, campus(shape, size * 32), make);
         assert!(
             large < small * 250,
-            "{shape}: {small:?}, and then {large:?}"
+            "{}, {shape}: {small:?}, and then {large:?}",
+            std::any::type_name::<P>()
         );
     }
+}
+
+#[test]
+fn time_keeps_in_step_with_size_in_every_shape() {
+    check_every_shape(runs);
+    check_every_shape(plugs);
 }

@@ -4,19 +4,22 @@ use std::fmt::Write;
 use std::fs;
 use std::path::Path;
 
-use stet_patchlabels::{plan_site, stet, Plan, Problem};
+use stet_patchlabels::{plan_plugs, plan_site, stet, Plan, PlugPlan, Problem};
 
-/// Writes a campus whose one site has these racks, named R0, R1 and so on, and plans that site.
-fn plan(campus: &str, racks: impl Iterator<Item = String>) -> Plan {
+/// Writes a campus whose one site has these racks, named R0, R1 and so on, and plans that site's
+/// runs and its plugs.
+fn plan(campus: &str, racks: impl Iterator<Item = String>) -> (Plan, PlugPlan) {
     let folder = Path::new(env!("CARGO_TARGET_TMPDIR")).join(campus);
     fs::create_dir_all(folder.join("HQ")).unwrap();
     for (i, text) in racks.enumerate() {
         fs::write(folder.join(format!("HQ/R{i}.rack")), text).unwrap();
     }
 
-    let plan = stet::block_on(plan_site(folder.to_str().unwrap(), "HQ", 40)).unwrap();
+    let path = folder.to_str().unwrap();
+    let plan = stet::block_on(plan_site(path, "HQ", 40)).unwrap();
+    let plugs = stet::block_on(plan_plugs(path, "HQ", 24, 2, None)).unwrap();
     fs::remove_dir_all(folder).unwrap();
-    plan
+    (plan, plugs)
 }
 
 /// Returns a rack with panels A, B and C of `size` ports, and some lines for each port number.
@@ -37,9 +40,11 @@ fn a_thousand_full_racks() {
         }) + "panel D 96"
     });
 
-    let plan = plan("racks", racks);
+    let (plan, plugs) = plan("racks", racks);
     assert_eq!((plan.runs.len(), plan.problems.len()), (96_000, 0));
     assert_eq!(plan.runs[0].first.text, "HQ.R0.A.1>HQ.R1.D.1");
+    assert_eq!((plugs.pairs.len(), plugs.problems.len()), (192_000, 0));
+    assert_eq!(plugs.pairs[0].first.lines, ["HQ.R0.A.1>B.1>>R1.D.1"]);
 }
 
 #[test]
@@ -47,16 +52,21 @@ fn one_very_long_run() {
     let text = rack(100_000, |n| {
         format!("patch A.{n} B.{n}\ntrunk B.{n} A.{}", n + 1)
     });
-    let plan = plan(
+    let (plan, plugs) = plan(
         "long",
         [text.replacen("A 100000", "A 100001", 1)].into_iter(),
     );
     assert_eq!(plan.runs[0].first.text, "HQ.R0.A.1>HQ.R0.A.100001");
+    assert_eq!(plugs.pairs.len(), 100_000);
+    assert_eq!(
+        plugs.pairs[49_999].last.lines,
+        ["HQ.R0.B.50000>A.50000", ">>A.1<<A.100001"]
+    );
 }
 
 #[test]
 fn one_port_that_everything_is_patched_to() {
-    let plan = plan(
+    let (plan, plugs) = plan(
         "hub",
         [rack(100_000, |n| format!("patch A.1 B.{n}"))].into_iter(),
     );
@@ -64,4 +74,6 @@ fn one_port_that_everything_is_patched_to() {
     assert!(
         matches!(&plan.problems[..], [Problem::PatchedTwice { lines, .. }] if lines.len() == 100_000)
     );
+    assert!(plugs.pairs.is_empty());
+    assert!(plugs.problems == plan.problems && plugs.unlabeled == plan.unlabeled);
 }
