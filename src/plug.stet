@@ -1,5 +1,6 @@
 // What's printed on the label for one plug of a patch cable.
 
+import ./plug_rules
 import ./port { Port }
 import ./stock { Stock }
 
@@ -24,6 +25,8 @@ pub data PlugLabel {
 }
 
 pub fn PlugLabel.new(plug: Plug, stock: Stock) -> PlugLabel {
+  claim result.plug == plug and plug_rules.is_worded(result, stock.width)
+
   PlugLabel { id: plug.own.id(), lines: stock.lay_out(plug.parts()), plug }
 }
 
@@ -34,6 +37,8 @@ pub fn Plug.opposite(self) -> Plug {
 
 // Returns what its label says, in the parts that can't be split.
 pub fn Plug.parts(self) -> List<Text> {
+  claim result == plug_rules.parts_of(self) and result.size <= 4
+
   var parts: List<Text> = [@own.id(), ">{@other.address_from(@own)}"]
   if @end_beyond != @other { parts.push(">>{@end_beyond.address_from(@own)}") }
   if @end_behind != @own { parts.push("<<{@end_behind.address_from(@own)}") }
