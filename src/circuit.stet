@@ -89,6 +89,7 @@ pub spec fn Circuit.is_true_of(self, cables: [Cable]) -> Bool {
 pub spec fn Shape.is_true_of(self, cables: [Cable], ports: [Port]) -> Bool {
   match self {
     :straight(path) => rules.is_whole_run(cables, path)
+      and rules.has_no_repeats(path)
       and every port: Port { path.has(port) == ports.has(port) }
     :looped => rules.is_loop(cables, ports)
     :forked(forks) => forks.size > 0 and every port: Port {

@@ -3,6 +3,7 @@
 
 import ./plug { Plug, PlugLabel }
 import ./port { Port }
+import ./rack { Cable, Rack }
 import ./rules
 
 // Each part goes on the current line if it fits there, and otherwise starts the next.
@@ -64,4 +65,35 @@ pub spec fn parts_of(plug: Plug) -> List<List<u8>> {
 // The label has its own port's identifier, and its lines say what its ports do.
 pub spec fn is_worded(label: PlugLabel, width: Int) -> Bool {
   label.id == rules.address(label.plug.own) and label.lines == laid_out(parts_of(label.plug), width)
+}
+
+// The ports begin at `first`, go from `a` straight to `b` on the way, and finish at `last`.
+pub spec fn goes_by(ports: [Port], first: Port, a: Port, b: Port, last: Port) -> Bool {
+  any i in 1..ports.size {
+    ports[0] == first and ports[i - 1] == a and ports[i] == b and ports[ports.size - 1] == last
+  }
+}
+
+// The plug's four ports are on this run in their order, whichever end it's listed from.
+pub spec fn is_along(plug: Plug, ports: [Port]) -> Bool {
+  goes_by(ports, plug.end_behind, plug.own, plug.other, plug.end_beyond)
+    or goes_by(ports, plug.end_beyond, plug.other, plug.own, plug.end_behind)
+}
+
+// These ports are a whole run, listed once each from end to end, and nothing is wrong with it.
+pub spec fn is_sound_run(racks: [Rack], ports: [Port]) -> Bool {
+  rules.is_whole_run(rules.cables_in(racks), ports)
+    and rules.has_no_repeats(ports)
+    and rules.has_confirmed_cables(racks, ports)
+}
+
+// A patch cable joins the plug's port to the other, and its ends are the real ends of their run.
+pub spec fn is_real(racks: [Rack], plug: Plug) -> Bool {
+  opaque
+  rules.connects(rules.cables_in(racks), :patch, plug.own, plug.other)
+    and any ports: List<Port> { is_sound_run(racks, ports) and is_along(plug, ports) }
+}
+
+pub spec fn is_plug_of(plug: Plug, cable: Cable) -> Bool {
+  rules.joins(cable, :patch, plug.own, plug.other)
 }

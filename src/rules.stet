@@ -161,6 +161,12 @@ pub spec fn is_whole_run(cables: [Cable], ports: [Port]) -> Bool {
     and has_no_fork(cables, ports)
 }
 
+pub spec fn has_no_repeats(ports: [Port]) -> Bool {
+  every j in 0..ports.size {
+    every i in 0..j { ports[i] != ports[j] }
+  }
+}
+
 // The run's labels are for the two ends of a whole run of these cables.
 pub spec fn is_labeled_end_to_end(cables: [Cable], run: Run) -> Bool {
   is_whole_run(cables, run.ports)

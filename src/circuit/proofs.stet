@@ -215,6 +215,34 @@ proof fn walk_is_real(wiring: Wiring, steps: [Id<Port>], path: [Port]) {
   }
 }
 
+proof fn walk_has_no_repeats(wiring: Wiring, steps: [Id<Port>], path: [Port]) {
+  require wiring.is_walk(steps), wiring.has_no_fork(steps), path.size == steps.size
+  require every i, id in steps { wiring.ports.has(id) and path[i] == wiring.ports.at(id) }
+  require path[0] != path[path.size - 1]
+  claim rules.has_no_repeats(path)
+
+  prove every j in 0..steps.size {
+    every i in 0..j { steps[i] != steps[j] }
+  } by {
+    steps_differ(wiring, steps, i, j)
+  }
+}
+
+// If a walk came to a port twice, it would have come to the one before it twice too, and so on back
+// to its start. But it can't pass through an end.
+proof fn steps_differ(wiring: Wiring, steps: [Id<Port>], i: Int, j: Int) {
+  require wiring.is_walk(steps), wiring.has_no_fork(steps), steps[0] != steps[steps.size - 1]
+  require 0 <= i < j < steps.size
+  claim steps[i] != steps[j]
+
+  if i > 0 and j < steps.size - 1 {
+    steps_differ(wiring, steps, i - 1, j - 1)
+    steps_differ(wiring, steps, i - 1, j + 1)
+    prove wiring.passes_through(steps, i) and wiring.passes_through(steps, j)
+    prove not wiring.is_fork(steps[j], :patch) and not wiring.is_fork(steps[j], :trunk)
+  }
+}
+
 proof fn fork_is_real(wiring: Wiring, id: Id<Port>, kind: Kind) {
   require wiring.ports.has(id)
   claim rules.is_patched_twice(wiring.cables, kind, wiring.ports.at(id)) == wiring.is_fork(id, kind)
@@ -228,8 +256,8 @@ proof fn fork_is_real(wiring: Wiring, id: Id<Port>, kind: Kind) {
 }
 
 proof fn run_reverses(cables: [Cable], ports: [Port]) {
-  require rules.is_whole_run(cables, ports)
-  claim rules.is_whole_run(cables, ports.reversed())
+  require rules.is_whole_run(cables, ports), rules.has_no_repeats(ports)
+  claim rules.is_whole_run(cables, ports.reversed()) and rules.has_no_repeats(ports.reversed())
   claim every port: Port { ports.reversed().has(port) == ports.has(port) }
 }
 

@@ -36,6 +36,7 @@ fn Wiring.shape(self, ids: [Id<Port>], ports: ProofOnly<List<Port>>) -> Shape {
   // A cable from a port to itself sends the path back the way it came.
   if first == last { return :looped }
 
+  proof walk_has_no_repeats(self, steps, path)
   proof run_reverses(@cables, path)
   :straight(if first < last { path } else { path.reversed() })
 }
