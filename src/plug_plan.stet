@@ -23,33 +23,97 @@ pub data PlugPlan {
 }
 
 // What the technician picked, which is a whole site or one of its racks.
-pub data Scope { site: Str, rack: Str? }
+pub data Scope { site: Text, rack: Text? }
 
 fn Scope.has(self, port: Port) -> Bool {
+  claim result == plug_rules.is_picked(self, port)
+
   port.site == @site and (@rack is none or @rack == port.rack)
 }
 
 pub fn PlugPlan.new(racks: [Rack], scope: Scope, stock: Stock) -> PlugPlan {
-  inventory = Inventory(racks)
-  var plan = PlugPlan {}, plugs = List<Plug>()
-  for each in circuit.trace(racks.flat_map(rack => rack.cables), scope.site) {
-    if not each.ports.any(port => scope.has(port)) { continue }
-    problems = problem.find(each, inventory)
-    if problems.is_empty() {
-      plugs.append(
-        lesser_plugs(each, inventory.racks)
-          .filter(plug => scope.has(plug.own) or scope.has(plug.other))
-      )
-    } else {
-      plan.problems.append(problems)
-      plan.unlabeled.extend(each.ports)
+  claim terminates
+  claim plug_rules.are_printable(result.pairs, stock)
+  claim plug_rules.is_plan_for(result, racks, scope, stock)
+
+  survey = Survey(racks, scope)
+  spec found = survey
+  plugs = in_order(survey.plugs, scope.site)
+  var plan = PlugPlan { problems: survey.problems, unlabeled: survey.unlabeled }
+  for done, plug in plugs {
+    invariant plan.is_sound(racks, scope, stock)
+    invariant every problem in found.problems { plan.problems.has(problem) }
+    invariant every port in found.unlabeled { plan.unlabeled.has(port) }
+
+    // The plan has dealt with the cables so far, and says nothing of the rest.
+    invariant every i in 0..done { plan.deals_with(plugs[i].own, plugs[i].other) }
+    invariant every i in done..plugs.size {
+      not plan.lists(plugs[i].own) and not plan.lists(plugs[i].other)
     }
+
+    plan.add(plug, stock, proof_only(racks), proof_only(scope))
   }
 
-  // The order goes by the site, so that picking a rack never changes it.
-  plugs.sort_with((a, b) => least_port_at(scope.site, a) < least_port_at(scope.site, b))
-  for plug in plugs { plan.add(plug, stock) }
+  proof ids_differ(plan.pairs, stock)
   plan
+}
+
+// What the cabling in a scope has to show, whatever the label stock.
+type Survey {
+  // One plug of each patch cable that's asked for, and is on a run with nothing wrong.
+  plugs: List<Plug> = [],
+  problems: List<Problem> = [],
+  unlabeled: List<Port> = [],
+}
+
+fn Survey.new(racks: [Rack], scope: Scope) -> Survey {
+  claim result.is_sound(racks, scope) and result.is_complete(racks, scope)
+
+  inventory = Inventory(racks)
+  var survey = Survey {}
+  circuits = circuit.trace(racks.flat_map(rack => rack.cables), scope.site)
+  for done, each in circuits {
+    invariant survey.is_sound(racks, scope)
+
+    // The survey says all that it has to of the circuits so far, and nothing of the rest.
+    invariant every i in 0..done { survey.accounts_for(circuits[i], scope) }
+    invariant every i in done..circuits.size {
+      every port in circuits[i].ports { not survey.lists(port) }
+    }
+
+    survey.add(each, inventory, scope)
+  }
+
+  proof nothing_is_left_out(survey, circuits, racks, scope)
+  survey
+}
+
+fn Survey.add(edit self, circuit: Circuit, inventory: Inventory, scope: Scope) {
+  proved require circuit.is_true_of(rules.cables_in(inventory.racks))
+  proved require @is_sound(inventory.racks, scope)
+    and every port in circuit.ports { not @lists(port) }
+  claim @is_sound(inventory.racks, scope)
+  claim @accounts_for(circuit, scope)
+  claim @extends(old self, circuit.ports)
+
+  if not circuit.ports.any(port => scope.has(port)) { return }
+
+  problems = problem.find(circuit, inventory)
+  if problems.is_empty() {
+    plugs = lesser_plugs(circuit, inventory.racks)
+    asked_for = plugs.filter(plug => scope.has(plug.own) or scope.has(plug.other))
+    prove are_apart(asked_for)
+    @plugs.extend(asked_for)
+    prove are_apart(@plugs)
+  } else {
+    prove rules.is_among(problems[0], circuit.ports)
+    @problems.extend(problems)
+    @unlabeled.extend(circuit.ports)
+    prove @problems.has(problems[0])
+    prove every port in circuit.ports {
+      plug_rules.explains(rules.cables_in(inventory.racks), problems[0], port)
+    }
+  }
 }
 
 // Returns one plug for each patch cable of a run, which is the one in its lesser port.
@@ -109,12 +173,33 @@ fn lesser_plugs(run: Circuit, racks: ProofOnly<List<Rack>>) -> List<Plug> {
   plugs
 }
 
+// The order goes by the site, so that picking a rack never changes it.
+fn in_order(take plugs: List<Plug>, site: Str) -> List<Plug> {
+  proved require are_apart(plugs)
+  claim are_apart(result) and every plug: Plug { result.has(plug) == (old plugs).has(plug) }
+
+  plugs.sort_with((a, b) => least_port_at(site, a) < least_port_at(site, b))
+  plugs
+}
+
 fn least_port_at(site: Str, lesser: Plug) -> read Port {
   if lesser.own.site == site { lesser.own } else { lesser.other }
 }
 
 // Labels both plugs of a cable, or neither.
-fn PlugPlan.add(edit self, lesser: Plug, stock: Stock) {
+fn PlugPlan.add(
+  edit self,
+  lesser: Plug,
+  stock: Stock,
+  racks: ProofOnly<List<Rack>>,
+  scope: ProofOnly<Scope>,
+) {
+  proved require @is_sound(racks, scope, stock) and is_wanted(lesser, racks, scope)
+  proved require lesser.own != lesser.other and not @lists(lesser.own) and not @lists(lesser.other)
+  claim @is_sound(racks, scope, stock)
+  claim @deals_with(lesser.own, lesser.other)
+  claim @extends(old self, lesser)
+
   greater = lesser.opposite()
   (first, last) = (lesser.parts(), greater.parts())
   if stock.holds(first) and stock.holds(last) {

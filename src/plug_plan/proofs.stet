@@ -70,3 +70,148 @@ proof fn patch_leads_to_neighbor(cables: [Cable], ports: [Port], i: Int, far: Po
 
   if 0 < i < ports.size - 1 { kinds_take_turns(cables, ports, i) }
 }
+
+spec fn is_wanted(plug: Plug, racks: [Rack], scope: Scope) -> Bool {
+  plug_rules.is_real(racks, plug) and plug_rules.is_asked_for(scope, plug.own, plug.other)
+}
+
+// Each thing that's in the survey belongs there.
+spec fn Survey.is_sound(self, racks: [Rack], scope: Scope) -> Bool {
+  are_apart(@plugs)
+    and (every plug in @plugs {
+      is_wanted(plug, racks, scope)
+        and not @unlabeled.has(plug.own)
+        and not @unlabeled.has(plug.other)
+    })
+    and (every problem in @problems {
+      problem is not :stock_too_small(_, _, _) and plug_rules.is_mistake(problem, racks)
+    })
+    and every port in @unlabeled {
+      plug_rules.is_explained(rules.cables_in(racks), @problems, port)
+    }
+}
+
+spec fn Survey.is_complete(self, racks: [Rack], scope: Scope) -> Bool {
+  plug_rules.reports_every_fork(rules.cables_in(racks), scope, @problems)
+    and every cable in rules.cables_in(racks) { @deals_with(cable, scope) }
+}
+
+spec fn Survey.lists(self, port: Port) -> Bool {
+  @unlabeled.has(port) or any plug in @plugs { takes(plug, port) }
+}
+
+spec fn Survey.deals_with(self, cable: Cable, scope: Scope) -> Bool {
+  cable.kind is not :patch
+    or not plug_rules.is_asked_for(scope, cable.from, cable.to)
+    or (@unlabeled.has(cable.from) and @unlabeled.has(cable.to))
+    or any plug in @plugs { plug_rules.is_plug_of(plug, cable) }
+}
+
+// The survey has all that it has to say of the circuit.
+spec fn Survey.accounts_for(self, circuit: Circuit, scope: Scope) -> Bool {
+  (every cable in circuit.cables { @deals_with(cable, scope) }) and every port: Port {
+    every kind: Kind {
+      if circuit.shape.has_fork(port, kind)
+          and any start in circuit.ports { plug_rules.is_picked(scope, start) } {
+        rules.reports_twice(@problems, port, kind)
+      }
+    }
+  }
+}
+
+// Nothing has been lost, and only these ports have been added.
+spec fn Survey.extends(self, before: Survey, ports: [Port]) -> Bool {
+  (every plug in before.plugs { @plugs.has(plug) })
+    and (every problem in before.problems { @problems.has(problem) })
+    and (every port in before.unlabeled { @unlabeled.has(port) })
+    and every port: Port {
+      if @lists(port) { before.lists(port) or ports.has(port) }
+    }
+}
+
+proof fn nothing_is_left_out(survey: Survey, circuits: [Circuit], racks: [Rack], scope: Scope) {
+  spec cables = rules.cables_in(racks)
+
+  require circuit.cover(circuits, cables, scope.site)
+  require every each in circuits { each.is_true_of(cables) and survey.accounts_for(each, scope) }
+
+  claim survey.is_complete(racks, scope)
+
+  prove every cable in cables {
+    if plug_rules.is_asked_for(scope, cable.from, cable.to) { survey.deals_with(cable, scope) }
+  } by {
+    prove rules.are_connected(cables, cable.from, cable.from)
+      and rules.are_connected(cables, cable.to, cable.from)
+    prove rules.has_cable(cables, cable.from) and rules.is_reached(cables, scope.site, cable.from)
+    prove any each in circuits { each.cables.has(cable) }
+  }
+
+  prove every port: Port {
+    every kind: Kind {
+      every start: Port {
+        if rules.is_patched_twice(cables, kind, port)
+            and plug_rules.is_picked(scope, start)
+            and rules.are_connected(cables, start, port) {
+          rules.reports_twice(survey.problems, port, kind)
+        }
+      }
+    }
+  } by {
+    prove rules.has_cable(cables, port) and rules.is_reached(cables, scope.site, port)
+    if circuits.first_where(each => each.ports.has(port)) is some(each) {
+      prove each.is_true_of(cables) and survey.accounts_for(each, scope)
+      prove each.ports.has(start) and each.shape.has_fork(port, kind)
+    }
+  }
+}
+
+// Each thing that's in the plan belongs there.
+spec fn PlugPlan.is_sound(self, racks: [Rack], scope: Scope, stock: Stock) -> Bool {
+  (every pair in @pairs {
+    plug_rules.plugs_agree(pair, stock.width)
+      and plug_rules.both_fit(pair, stock)
+      and is_wanted(pair.first.plug, racks, scope)
+  })
+    and pairs_are_apart(@pairs)
+    and (every problem in @problems { plug_rules.is_true(problem, racks, stock) })
+    and every port in @unlabeled {
+      not plug_rules.has_label(@pairs, port)
+        and plug_rules.is_explained(rules.cables_in(racks), @problems, port)
+    }
+}
+
+spec fn pairs_are_apart(pairs: [PlugPair]) -> Bool {
+  every j, pair in pairs {
+    pair.first.plug.own != pair.first.plug.other
+      and every i in 0..j { share_no_port(pairs[i].first.plug, pair.first.plug) }
+  }
+}
+
+spec fn PlugPlan.lists(self, port: Port) -> Bool {
+  plug_rules.has_label(@pairs, port) or @unlabeled.has(port)
+}
+
+spec fn PlugPlan.deals_with(self, a: Port, b: Port) -> Bool {
+  plug_rules.has_pair_for(@pairs, a, b) or (@unlabeled.has(a) and @unlabeled.has(b))
+}
+
+// Nothing has been lost, and only the two ports of the plug's cable have been added.
+spec fn PlugPlan.extends(self, before: PlugPlan, plug: Plug) -> Bool {
+  (every pair in before.pairs { @pairs.has(pair) })
+    and (every problem in before.problems { @problems.has(problem) })
+    and (every port in before.unlabeled { @unlabeled.has(port) })
+    and every port: Port {
+      if @lists(port) { before.lists(port) or takes(plug, port) }
+    }
+}
+
+proof fn ids_differ(pairs: [PlugPair], stock: Stock) {
+  require pairs_are_apart(pairs), every pair in pairs { plug_rules.plugs_agree(pair, stock.width) }
+  claim plug_rules.has_unique_ids(pairs)
+
+  prove every a: Port {
+    every b: Port {
+      if rules.address(a) == rules.address(b) { a == b }
+    }
+  }
+}
