@@ -8,6 +8,7 @@ import ./src/campus { LoadError, OnDisk, RackFiles }
 import ./src/label { Width }
 import ./src/plan { Plan }
 import ./src/plug_plan { PlugPlan, Scope }
+import ./src/plug_rules
 import ./src/rack { Rack }
 import ./src/rules
 import ./src/stock { LineCount, Stock }
@@ -56,6 +57,28 @@ export fn plan_plugs(
   lines: LineCount,
   rack: Str?,
 ) waits -> PlugPlan fails LoadError {
+  // **Unique.**
+  claim if succeeds { plug_rules.has_unique_ids(result.pairs) }
+
+  // **Both plugs agree.**
+  claim if succeeds {
+    every pair in result.pairs { plug_rules.plugs_agree(pair, width) }
+  }
+
+  // **Every label fits.**
+  claim if succeeds {
+    every pair in result.pairs { plug_rules.both_fit(pair, Stock { width, lines }) }
+  }
+
+  // **True of the files.** Each patch cable that's asked for has labels that name its run's real
+  // ends, or is reported, going by the same rack files as the site's run plan.
+  claim if succeeds {
+    any racks: List<Rack> {
+      campus.are_racks_for(system.any_path(folder), racks, site)
+        and plug_rules.is_plan_for(result, racks, Scope { site, rack }, Stock { width, lines })
+    }
+  }
+
   with RackFiles = OnDisk {} {
     campus.plan_plugs(system.any_path(folder), Scope { site, rack }, Stock { width, lines })
   }

@@ -8,6 +8,7 @@ import ./format
 import ./label { Width }
 import ./plan { Plan }
 import ./plug_plan { PlugPlan, Scope }
+import ./plug_rules
 import ./port { Name, Port }
 import ./rack { Rack }
 import ./reach { Reach }
@@ -114,13 +115,24 @@ pub fn plan_site(campus: Path, site: Str, width: Width) -> Plan fails LoadError 
 }
 
 pub fn plan_plugs(campus: Path, scope: Scope, stock: Stock) -> PlugPlan fails LoadError {
+  claim if succeeds { plug_rules.are_printable(result.pairs, stock) }
+  claim if succeeds {
+    any racks: List<Rack> {
+      are_racks_for(campus, racks, scope.site)
+        and plug_rules.is_plan_for(result, racks, scope, stock)
+    }
+  }
+
   racks = load_racks(campus, scope.site)
   if scope.rack is some(name)
       and not racks.any(rack => rack.site == scope.site and rack.name == name) {
     fail :unknown_rack(scope.site, name)
   }
 
-  PlugPlan(racks, scope, stock)
+  plan = PlugPlan(racks, scope, stock)
+  prove are_racks_for(campus, racks, scope.site)
+    and plug_rules.is_plan_for(plan, racks, scope, stock)
+  plan
 }
 
 // Reads the site's racks, and then those of each other site that its runs lead to.
