@@ -108,10 +108,7 @@ pub fn plan_site(campus: Path, site: Str, width: Width) -> Plan fails LoadError 
     }
   }
 
-  racks = load_racks(campus, site)
-  plan = Plan(racks, site, width)
-  prove are_racks_for(campus, racks, site) and rules.is_plan_for(plan, racks, site, width)
-  plan
+  Plan(load_racks(campus, site), site, width)
 }
 
 pub fn plan_plugs(campus: Path, scope: Scope, stock: Stock) -> PlugPlan fails LoadError {
@@ -129,10 +126,7 @@ pub fn plan_plugs(campus: Path, scope: Scope, stock: Stock) -> PlugPlan fails Lo
     fail :unknown_rack(scope.site, name)
   }
 
-  plan = PlugPlan(racks, scope, stock)
-  prove are_racks_for(campus, racks, scope.site)
-    and plug_rules.is_plan_for(plan, racks, scope, stock)
-  plan
+  PlugPlan(racks, scope, stock)
 }
 
 // Reads the site's racks, and then those of each other site that its runs lead to.

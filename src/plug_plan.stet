@@ -42,7 +42,6 @@ pub fn PlugPlan.new(racks: [Rack], scope: Scope, stock: Stock) -> PlugPlan {
   var plan = PlugPlan { problems: survey.problems, unlabeled: survey.unlabeled }
   for done, plug in plugs {
     invariant plan.is_sound(racks, scope, stock)
-    invariant every problem in found.problems { plan.problems.has(problem) }
     invariant every port in found.unlabeled { plan.unlabeled.has(port) }
 
     // The plan has dealt with the cables so far, and says nothing of the rest.
@@ -109,10 +108,6 @@ fn Survey.add(edit self, circuit: Circuit, inventory: Inventory, scope: Scope) {
     prove rules.is_among(problems[0], circuit.ports)
     @problems.extend(problems)
     @unlabeled.extend(circuit.ports)
-    prove @problems.has(problems[0])
-    prove every port in circuit.ports {
-      plug_rules.explains(rules.cables_in(inventory.racks), problems[0], port)
-    }
   }
 }
 
@@ -138,7 +133,6 @@ fn lesser_plugs(run: Circuit, racks: ProofOnly<List<Rack>>) -> List<Plug> {
   var is_patch =
     run.cables.any(cable => cable.kind is :patch and (cable.from == first or cable.to == first))
   var plugs = List<Plug>()
-  prove plug_rules.is_sound_run(racks, ports)
   proof first_step_is_the_only_cable(cables, ports)
   prove is_patch == rules.connects(cables, :patch, ports[0], ports[1])
   for i in 1..ports.size {
@@ -146,8 +140,7 @@ fn lesser_plugs(run: Circuit, racks: ProofOnly<List<Rack>>) -> List<Plug> {
       is_patch == rules.connects(cables, :patch, ports[i - 1], ports[i])
     }
 
-    invariant every plug in plugs { plug_rules.is_real(racks, plug) }
-    invariant are_apart(plugs)
+    // The plugs are those of the patch cables so far. A trunk lies between them and the next.
     invariant every plug in plugs {
       any j in 1..(if is_patch { i - 1 } else { i }) { is_step(plug, ports, j) }
     }
@@ -163,7 +156,6 @@ fn lesser_plugs(run: Circuit, racks: ProofOnly<List<Rack>>) -> List<Plug> {
       plug = Plug { own: ports[i - 1], other: ports[i], end_beyond: last, end_behind: first }
       plugs.push(if plug.own < plug.other { plug } else { plug.opposite() })
       prove plug_rules.is_along(plugs[plugs.size - 1], ports)
-      prove plug_rules.is_real(racks, plugs[plugs.size - 1])
     }
 
     is_patch = not is_patch

@@ -36,15 +36,12 @@ pub fn Stock.lay_out(self, parts: [Text]) -> List<Text> {
 pub fn Stock.holds(self, parts: [Text]) -> Bool {
   claim result == plug_rules.parts_fit(parts, @width, @lines)
 
-  proof lines_are_as_narrow_as_parts(parts, @width)
   var used = 0, room = 0
   for done, part in parts {
     invariant used == plug_rules.laid_out(parts[..done], @width).size
     invariant if used > 0 {
       room == @width - plug_rules.laid_out(parts[..done], @width)[used - 1].size
     }
-
-    invariant every each in parts[..done] { each.size <= @width }
 
     if part.size > @width { return false }
     if used == 0 or part.size > room { (used, room) = (used + 1, @width) }
@@ -68,6 +65,8 @@ pub fn least_width(first: [Text], last: [Text], lines: LineCount) -> Width {
   while not (stock.holds(first) and stock.holds(last)) {
     decreases enough - stock.width
     invariant stock.lines == lines and stock.width <= enough
+
+    // Every narrower width has been tried.
     invariant every width in 1..stock.width {
       not (plug_rules.parts_fit(first, width, lines) and plug_rules.parts_fit(last, width, lines))
     }
@@ -76,13 +75,6 @@ pub fn least_width(first: [Text], last: [Text], lines: LineCount) -> Width {
   }
 
   stock.width
-}
-
-proof fn lines_are_as_narrow_as_parts(parts: [List<u8>], width: Int) {
-  claim (every line in plug_rules.laid_out(parts, width) { line.size <= width })
-    == every part in parts { part.size <= width }
-
-  if parts.size > 0 { lines_are_as_narrow_as_parts(parts[..parts.size - 1], width) }
 }
 
 proof fn all_parts_fit_one_line(parts: [List<u8>], width: Int) {

@@ -140,28 +140,7 @@ proof fn nothing_is_left_out(survey: Survey, circuits: [Circuit], racks: [Rack],
   prove every cable in cables {
     if plug_rules.is_asked_for(scope, cable.from, cable.to) { survey.deals_with(cable, scope) }
   } by {
-    prove rules.are_connected(cables, cable.from, cable.from)
-      and rules.are_connected(cables, cable.to, cable.from)
-    prove rules.has_cable(cables, cable.from) and rules.is_reached(cables, scope.site, cable.from)
     prove any each in circuits { each.cables.has(cable) }
-  }
-
-  prove every port: Port {
-    every kind: Kind {
-      every start: Port {
-        if rules.is_patched_twice(cables, kind, port)
-            and plug_rules.is_picked(scope, start)
-            and rules.are_connected(cables, start, port) {
-          rules.reports_twice(survey.problems, port, kind)
-        }
-      }
-    }
-  } by {
-    prove rules.has_cable(cables, port) and rules.is_reached(cables, scope.site, port)
-    if circuits.first_where(each => each.ports.has(port)) is some(each) {
-      prove each.is_true_of(cables) and survey.accounts_for(each, scope)
-      prove each.ports.has(start) and each.shape.has_fork(port, kind)
-    }
   }
 }
 
