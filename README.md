@@ -1,6 +1,6 @@
 # patchlabels
 
-Reads a campus's rack files, follows each cable run from end to end, and plans a label for both of its ends. It's a library for the Rust program that drives the label printer. It only reads files.
+Reads a campus's rack files, follows each cable run from end to end, and plans labels: either one for each end of a run, or one for each plug of every patch cable. It's a library for the Rust program that drives the label printer. It only reads files.
 
 ## Try it
 hosts/rust is a small caller, which prints labels as text.
@@ -16,13 +16,21 @@ That plans the site LAB for labels of 32 characters. The example has one good ru
     a run loops back on itself: LAB.R1.A.5, LAB.R1.A.6
     LAB/R1.rack:11: there's no rack R9 at site LAB
 
-It exits with 1 if the site has problems, and with 2 if there's no plan. Given only the folder, it lists the sites.
+Add a number of lines, and optionally a rack, to get plug labels instead. Each is followed by an empty line. `examples/campus HQ 16 3 R2` begins:
+
+    HQ.R2.A.1>SRV.1
+    <<R1.SW.1
+
+    HQ.R2.SRV.1>A.1
+    >>R1.SW.1
+
+It exits with 1 if it reports problems, and with 2 if there's no plan. Given only the folder, it lists the sites.
 
 ## Call it from Rust
 Add `stet_patchlabels = { path = "dist/rust" }` to your dependencies.
 
 ```rust
-use stet_patchlabels::{plan_site, sites, stet};
+use stet_patchlabels::{plan_plugs, plan_site, sites, stet};
 
 fn main() -> Result<(), Box<dyn std::error::Error>> {
     stet::block_on(async {
@@ -33,6 +41,15 @@ fn main() -> Result<(), Box<dyn std::error::Error>> {
             println!("{}\n{}", run.first.text, run.last.text);
         }
         for problem in &plan.problems {
+            eprintln!("{problem}");
+        }
+
+        // Plug labels of 16 characters by 3 lines, for one rack. `None` is the whole site.
+        let plugs = plan_plugs("examples/campus", "HQ", 16, 3, Some("R2")).await?;
+        for pair in &plugs.pairs {
+            println!("{:?}\n{:?}", pair.first.lines, pair.last.lines);
+        }
+        for problem in &plugs.problems {
             eprintln!("{problem}");
         }
         Ok(())
@@ -54,13 +71,32 @@ A campus is a folder, which has a folder for each site, and in that a file for e
 - A port is `PANEL.NUMBER` in the file's own rack, `RACK.PANEL.NUMBER` at its own site, or `SITE.RACK.PANEL.NUMBER`.
 - Names have ASCII letters, digits, `-` and `_`, and their case matters.
 - A port takes one patch cable and one trunk. A run passes through a port that has both, and ends at one that doesn't.
-- A cable can be listed at either end, or at both. One that joins two sites has to be listed at both. Another site's files are read only if a run or a spare trunk leads there.
+- A cable can be listed at either end, or at both. One that joins two sites has to be listed at both.
 - A trunk that nothing is patched into is spare, and gets no labels.
 
-## Labels and problems
-A label reads `OWN>FAR`, as in `HQ.R1.SW.1>HQ.R2.SRV.1`. Its identifier is the first half, which is its own port's full address.
+**Another site's files are read only if a run or a spare trunk leads there.** So a plan can miss a mistake. If only LAB's file says `patch A.1 HQ.R1.A.1`, LAB's plan reports it. But unless HQ's own cables lead to LAB, HQ's plan labels that port as if the cable weren't there. Planning each site finds every such line.
 
-Each of these problems is reported. The ports that are connected to it get no labels, and are listed in `plan.unlabeled`. The site's other runs still get theirs.
+## Run labels
+`plan_site` gives one pair for each run, for its outer ends. A label reads `OWN>FAR`, as in `HQ.R1.SW.1>HQ.R2.SRV.1`. Its identifier is the first half, which is its own port's full address.
+
+## Plug labels
+`plan_plugs` gives one pair for each patch cable that has a plug at the site, or in the rack if one is given. They're printed in place of run labels. A label such as `HQ.R2.A.1>B.7>>LAB.R1.SRV.1<<R1.SW.1` has up to four parts:
+
+| Part | What it names | In `label.plug` |
+|-|-|-|
+| `HQ.R2.A.1` | Its own port. This is its identifier | `own` |
+| `>B.7` | The port of the cable's other plug | `other` |
+| `>>LAB.R1.SRV.1` | Where the run ends beyond the other plug, unless it ends at that plug's port | `end_beyond` |
+| `<<R1.SW.1` | Where the run ends behind its own port, unless it ends at its own port | `end_behind` |
+
+The last three leave out the site if it's the own port's, and then the rack too if that is. `label.plug` always has all four ports in full.
+
+A part goes on the current line if it fits there, and otherwise starts the next. It's never split, cut or dropped. `label.lines` has just the lines that are used.
+
+Giving a rack only leaves things out. The same files are read, and a mistake is kept if its cabling has a port in that rack, wherever the mistake lies.
+
+## Problems
+Both calls report these mistakes. The ports that are connected to one get no labels, and are listed in `plan.unlabeled`. The site's other runs still get theirs.
 
 | Problem | When |
 |-|-|
@@ -69,11 +105,15 @@ Each of these problems is reported. The ports that are connected to it get no la
 | `MissingRack` | A line names a rack that has no file |
 | `MissingPort` | A line names a panel or a number that its rack doesn't have |
 | `Unconfirmed` | Only one of two sites lists a cable between them |
-| `TooWide` | A run's labels are longer than the width. It says what width they need |
 
-If a file can't be read, or has a line that can't be understood, the call fails with a `LoadError` that says where. There's no plan then, since the lost line could change where any run ends.
+Each call has one more problem, for labels that don't fit:
+- `TooWide`, from `plan_site`, says what width a run's labels need. All the run's ports are unlabeled.
+- `StockTooSmall`, from `plan_plugs`, names a cable's two ports, and the least width at which both its labels would fit that number of lines. Just those two ports are unlabeled, and the run's other cables still get their labels.
+
+If a file can't be read, or has a line that can't be understood, the call fails with a `LoadError` that says where. There's no plan then, since the lost line could change where any run ends. An unknown site or rack is a `LoadError` too, and a width or a number of lines below 1 is refused.
 
 ## What's proved
+### Run labels
 This holds of every plan that `plan_site` returns.
 
 Of its labels:
@@ -88,25 +128,39 @@ Of what it's made from:
 Of those cables, as far as they lead from the picked site, into other sites too:
 - A run's labels are for its real ends. Cables join its ports one after another, and lead to no other port.
 - No port on a labeled run is patched twice or missing from its rack, and both sites list any cable of the run that joins two.
-- A run that has a patch cable gets its labels, unless it has one of the problems in the table.
+- A run that has a patch cable gets its labels, unless it has one of the mistakes in the table, or is too wide.
 - Every port that has a patch cable is on a labeled run or in `plan.unlabeled`, and never both. Each unlabeled port is connected to one that a problem names.
 - Every port that's patched twice, every loop that has no such port, and every line that names a missing rack is reported.
 - Every problem that's reported is real.
 
+### Plug labels
+This holds of every plan that `plan_plugs` returns, whichever site or rack was picked. It takes in the rack files as a run plan does.
+- No two labels have the same identifier.
+- Each label's lines are exactly the parts above, worked out from its four ports and laid out as described. A cable's two labels have the same four ports, in opposite orders.
+- No line is longer than the width, and no label has more lines than the stock.
+- Each pair is for a patch cable that was asked for, and names its run's real ends. No port on that run is patched twice or missing from its rack, and both sites list any cable of it that joins two.
+- Each patch cable that was asked for has exactly one pair, or both its ports are in `plan.unlabeled`.
+- An unlabeled port has no label. It's connected to a mistake that's reported, or a `StockTooSmall` names it.
+- Every port that's patched twice is reported, if it's at the picked site or rack, or cables lead to it from there.
+- Every problem that's reported is real, and none is `TooWide`. A `StockTooSmall` is for a cable whose labels don't both fit, and gives the least width at which they would.
+
+### Both
 Working out a plan from the racks always finishes.
 
-The proofs start from the listings and bytes that the disk gave, so they don't cover a file that's half saved, or is changed after it was read. Nor do they cover a cable that's listed only at a site that the plan doesn't read (see NOTES.md). They take Stet's own libraries on trust, and say nothing of a call that fails or panics. Ids and indexes are proved to be valid, apart from four assumptions that are checked on every call, and would panic. The rules are spelled out in src/rules.stet, src/format.stet and src/campus/reads.stet.
+The proofs start from the listings and bytes that the disk gave, so they don't cover a file that's half saved, or is changed after it was read. Nor do they cover a cable that's listed only at a site that the plan doesn't read. They take Stet's own libraries on trust, and say nothing of a call that fails or panics. Ids and indexes are proved to be valid, apart from five assumptions that are checked on every call, and would panic. The rules are spelled out in src/rules.stet, src/plug_rules.stet, src/format.stet and src/campus/reads.stet.
 
 ## What's only tested
 These are compared with a plain model on random campuses:
 - That a campus with valid files gets a plan at all, whatever its names and numbers, and that a site isn't read unless cables lead there.
-- That a plan has nothing extra: no labels for a spare trunk, no other site's own runs or problems, and no report or port twice.
+- That a run plan has nothing extra: no labels for a spare trunk, no other site's own runs or problems, and no report or port twice.
 - The order of runs, problems and unlabeled ports, and which of a run's labels is first.
 - The lines that `PatchedTwice` names, and that each `MissingPort`, `Unconfirmed` and `TooWide` is reported. The proof only says that such a run gets no labels, and has some report if it has a patch cable.
-- That no two sites' plans give one port different labels.
+- That a plug plan has just the run plan's mistakes and their unlabeled ports, or those that reach the picked rack, and a `StockTooSmall` only for a cable that was asked for.
+- The order of a plug plan's pairs, problems and unlabeled ports, and which label of a pair is first.
+- That no two sites' or racks' plans give one port different labels of the same kind.
 
 These have examples:
 - Finding the folders and files on a disk, including links and failed reads, and the list that `sites` returns.
-- Which files and lines are refused, including comments that could hide a line, and the wording of messages.
+- Which picked racks, files and lines are refused, including comments that could hide a line, and the wording of messages.
 - That the time keeps in step with the size of the files, in ten shapes of campus.
-- The Rust caller. Its largest test has 1,000 racks and 96,000 runs, and takes about 3 seconds and 1 GB.
+- The Rust caller. Its largest test has 1,000 racks and 96,000 runs of two patch cables, and either call takes about 3 seconds and 1 GB.

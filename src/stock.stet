@@ -51,7 +51,8 @@ pub fn Stock.holds(self, parts: [Text]) -> Bool {
   used <= @lines
 }
 
-// Returns the least width at which both labels' parts would fit this number of lines.
+// Returns the least width at which both labels' parts would fit this number of lines. A label has
+// at most four parts, so that width can't overflow.
 pub fn least_width(first: [Text], last: [Text], lines: LineCount) -> Width {
   proved require first.size <= 4 and last.size <= 4
   claim plug_rules.is_least_width(result, first, last, lines)
