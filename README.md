@@ -163,4 +163,4 @@ These have examples:
 - Finding the folders and files on a disk, including links and failed reads, and the list that `sites` returns.
 - Which picked racks, files and lines are refused, including comments that could hide a line, and the wording of messages.
 - That the time keeps in step with the size of the files, in ten shapes of campus.
-- The Rust caller. Its largest test has 1,000 racks and 96,000 runs of two patch cables, and either call takes about 3 seconds and 1 GB.
+- The Rust caller. Its largest test has 1,000 racks and 96,000 runs of two patch cables, and either call takes 3 to 5 seconds and 1 GB.
