@@ -1,7 +1,8 @@
 # Notes
 
 ## Open questions
-None.
+1. **What should capitals do with names that differ only in case?** `mdf.core.1` and `mdf.CORE.1` are two ports, and would both be printed and filed as `SCI.MDF.CORE.1`, against rules 1 and 2. For now, labels that name either are withheld and reported (rule 10). That's only if both ports have a cable. Should an empty port that reads the same be enough?
+2. **May capitals read a site that no cabling leads to?** With folders `Sci` and `SCI`, a plan for one can't tell which identifiers the other uses. For now it isn't read, so neither site gets labels in capitals, unless cabling leads to the other. Reading it would save those that don't really clash.
 
 ## Rules that must always hold
 Only the picked site, and the sites that its cabling leads to, are read. So rules 4 to 6 don't cover a cable that only some other site lists.
@@ -12,7 +13,10 @@ Only the picked site, and the sites that its cabling leads to, are read. So rule
 4. A port that's in two runs gets no label. It's reported, unless a rack was picked that its cabling has no port in.
 5. A run label, and the `>>` and `<<` parts of a plug label, name the place where the cabling really ends, and never a panel on the way.
 6. Nothing is passed over in silence. In a run plan, a patched port is on a labeled run, or it's listed as unlabeled and a problem says why. In a plug plan, each patch cable that was asked for gets exactly one pair, or both its ports are listed as unlabeled and a problem says why.
-7. A run with nothing wrong gets its labels, and so does each of its patch cables that was asked for and whose plug labels fit. No problem is reported that isn't real.
+7. A run with nothing wrong gets its labels, and so does each of its patch cables that was asked for and whose plug labels fit. No problem is reported that isn't real. In capitals, rule 10 comes first.
+8. In capitals, no label has a lowercase letter, in its text or its identifier.
+9. A label in capitals differs from the ordinary label for that port only in the case of its letters. Everything but a label's text and identifier keeps each name as it's written, and is picked and ordered by that.
+10. In capitals, no label names a port that reads the same as another real port with a cable, or whose site reads the same as one that wasn't read. Both labels of the pair are withheld, and a problem says why.
 
 ## Other rules
 - A site's folder has to have a name. Other folders, such as `.git` or `old copies`, aren't sites.
@@ -30,3 +34,4 @@ Only the picked site, and the sites that its cabling leads to, are read. So rule
 - Plug labels are in the order of each cable's least port at the picked site, by rack, panel and number, even if a rack is picked. A pair's first label is for its lesser port.
 - In a plug plan, the cables that don't fit come after the other problems, in that same order. Each adds its two ports to the unlabeled list, the lesser first.
 - A picked rack has to have a file at the picked site, under exactly that name. That's checked once the files are read, so a bad file is reported first.
+- In capitals, the pairs that are withheld under rule 10 come after all other problems, in the order that they'd have been printed. Each has one problem, and adds its run's ports, or its cable's two, to the unlabeled list. A pair that doesn't fit is reported only for that.
