@@ -206,7 +206,8 @@ fn outward(cable: Cable) -> Cable {
   Cable { ..cable, from: cable.to, to: cable.from }
 }
 
-fn Inventory.check(self, port: Port, line: Line) -> Problem? {
+// Returns the problem with a line that names this port, or none if the port is there.
+pub fn Inventory.check(self, port: Port, line: Line) -> Problem? {
   claim (result is none) == @has(port)
   claim match result {
     none => rules.has_port(@racks, port)

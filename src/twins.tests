@@ -1,0 +1,41 @@
+import ./port
+import ./rack
+
+// Makes a rack that has panels A and a, and then these lines.
+fn rack_at(site: Name, name: Name, lines: Str) -> Rack {
+  rack.parse("panel A 24\npanel a 4\n{lines.replace(";", "\n")}", site, name)
+}
+
+fn Twins.message_for(self, address: Str) -> Text? {
+  @clash(port.parse(address, "HQ", "R1") else panic("it's a valid address")).map(it => "{it}")
+}
+
+test "two cabled ports whose panels differ only in case each clash with the other" {
+  twins = Twins([rack_at("HQ", "R1", "patch A.1 A.2; {each("patch", "trunk")} a.3 a.1")], [])
+  expect twins.message_for("A.1") == "HQ.R1.A.1 would read the same as HQ.R1.a.1"
+  expect twins.message_for("a.1") == "HQ.R1.a.1 would read the same as HQ.R1.A.1"
+}
+
+test "so do two whose racks or sites differ only in case" {
+  (site, name) = each(("HQ", "r1"), ("hq", "R1"), ("Hq", "r1"))
+  twins = Twins([rack_at("HQ", "R1", "patch A.1 A.2"), rack_at(site, name, "patch A.1 A.3")], [])
+  expect twins.message_for("A.1") == "HQ.R1.A.1 would read the same as {site}.{name}.A.1"
+  expect twins.message_for("A.2") is none
+}
+
+test "a port doesn't clash with itself, or with one that has no cable" {
+  twins = Twins([rack_at("HQ", "R1", "patch A.1 a.2; patch a.2 A.1; trunk A.1 A.3")], [])
+  expect twins.message_for(each("A.1", "a.2", "A.3")) is none
+}
+
+test "a port doesn't clash with one that isn't there" {
+  typo = each("a.9", "r1.A.9", "hq.R1.A.9")
+  twins = Twins([rack_at("HQ", "R1", "patch A.1 {typo}; patch A.9 A.10; patch {typo} A.2")], [])
+  expect twins.message_for("A.9") is none
+}
+
+test "a site that wasn't read could have any port" {
+  racks = [rack_at("HQ", "R1", "patch A.1 A.2")]
+  expect Twins(racks, ["LAB", "hq"]).message_for("A.1") == "site HQ would read the same as site hq"
+  expect Twins(racks, ["LAB", "lab"]).message_for("A.1") is none
+}
