@@ -47,6 +47,15 @@ export fn plan_site(folder: Str, site: Str, width: Width) waits -> Plan fails Lo
   with RackFiles = OnDisk {} { campus.plan_site(system.any_path(folder), site, width) }
 }
 
+// Does what `plan_site` does, but with each label's text and identifier in capitals. A run is
+// reported and gets no labels if one of its ends could then be taken for another port.
+export fn plan_site_in_capitals(folder: Str, site: Str, width: Width) waits -> Plan
+    fails LoadError {
+  with RackFiles = OnDisk {} {
+    campus.plan_site_in_capitals(system.any_path(folder), site, width)
+  }
+}
+
 // Reads the same files as `plan_site`, and returns a pair of labels for each patch cable that has a
 // plug at the site, or in `rack` if that's given, along with the problems that it found. A label
 // has room for `lines` lines of `width` characters.

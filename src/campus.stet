@@ -4,6 +4,7 @@ part campus/reads
 
 import io
 import printf
+import ./capitals
 import ./format
 import ./label { Width }
 import ./plan { Plan }
@@ -14,6 +15,7 @@ import ./rack { Rack }
 import ./reach { Reach }
 import ./rules
 import ./stock { Stock }
+import ./twins { Twins }
 
 // All that the library does outside itself is to read below the campus's folder.
 pub port RackFiles {
@@ -108,7 +110,12 @@ pub fn plan_site(campus: Path, site: Str, width: Width) -> Plan fails LoadError 
     }
   }
 
-  Plan(load_racks(campus, site), site, width)
+  Plan(load_racks(campus, site).racks, site, width)
+}
+
+pub fn plan_site_in_capitals(campus: Path, site: Str, width: Width) -> Plan fails LoadError {
+  loaded = load_racks(campus, site)
+  capitals.of_runs(Plan(loaded.racks, site, width), Twins(loaded.racks, loaded.unread))
 }
 
 pub fn plan_plugs(campus: Path, scope: Scope, stock: Stock) -> PlugPlan fails LoadError {
@@ -120,7 +127,7 @@ pub fn plan_plugs(campus: Path, scope: Scope, stock: Stock) -> PlugPlan fails Lo
     }
   }
 
-  racks = load_racks(campus, scope.site)
+  racks = load_racks(campus, scope.site).racks
   if scope.rack is some(name)
       and not racks.any(rack => rack.site == scope.site and rack.name == name) {
     fail :unknown_rack(scope.site, name)
@@ -129,9 +136,12 @@ pub fn plan_plugs(campus: Path, scope: Scope, stock: Stock) -> PlugPlan fails Lo
   PlugPlan(racks, scope, stock)
 }
 
+// The racks that a plan is made from, and the campus's other sites.
+data Loaded { racks: List<Rack>, unread: List<Name> }
+
 // Reads the site's racks, and then those of each other site that its runs lead to.
-fn load_racks(campus: Path, site: Str) -> List<Rack> fails LoadError {
-  claim if succeeds { are_racks_for(campus, result, site) }
+fn load_racks(campus: Path, site: Str) -> Loaded fails LoadError {
+  claim if succeeds { are_racks_for(campus, result.racks, site) }
 
   // The name is looked for in the listing, since a disk that ignores case would open the folder
   // under any spelling, and each spelling would give its ports other identifiers.
@@ -174,7 +184,7 @@ fn load_racks(campus: Path, site: Str) -> List<Rack> fails LoadError {
     reach.is_complete(reached, cables, port)
   }
 
-  racks
+  Loaded { racks, unread: unread.keys() }
 }
 
 fn load_sites(campus: Path, names: [Name]) -> List<Rack> fails LoadError {

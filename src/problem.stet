@@ -7,6 +7,7 @@ import ./label { Width }
 import ./port { Port, PortNumber }
 import ./rack { Cable, Kind, Line, Rack }
 import ./rules
+import ./twins { Clash }
 
 // A reason why a run or a patch cable gets no labels.
 pub type Problem =
@@ -25,6 +26,9 @@ pub type Problem =
   // The plug labels for the patch cable between these ports don't fit the stock. `needed` is the
   // least width at which both would, on the same number of lines.
   | stock_too_small(first: Port, last: Port, needed: Width)
+  // The labels for the run or the patch cable between these ports were asked for in capitals, where
+  // a port that they name could be taken for another.
+  | same_in_capitals(first: Port, last: Port, clash: Clash)
 
 pub Problem is Shown {
   fn text(self) -> Text {
@@ -39,6 +43,8 @@ pub Problem is Shown {
         "the labels for {first.id()} and {last.id()} need a width of {needed}"
       :stock_too_small(first, last, needed) =>
         "the labels for the cable from {first.id()} to {last.id()} need a width of {needed}"
+      :same_in_capitals(first, last, clash) =>
+        "the labels for {first.id()} and {last.id()} can't be in capitals: {clash}"
     }
   }
 }
@@ -139,7 +145,8 @@ fn is_also_about(problem: Problem, other: Port) -> Bool {
       | :looped(_)
       | :unconfirmed(_, _)
       | :too_wide(_, _, _)
-      | :stock_too_small(_, _, _) => false
+      | :stock_too_small(_, _, _)
+      | :same_in_capitals(_, _, _) => false
   }
 }
 

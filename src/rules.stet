@@ -273,8 +273,8 @@ pub spec fn is_true(problem: Problem, racks: [Rack], width: Int) -> Bool {
       and are_connected(cables, first, last)
       and needed == label_size(first, last)
       and needed > width
-    // A run plan never has this one.
-    :stock_too_small(_, _, _) => false
+    // An ordinary run plan never has these.
+    :stock_too_small(_, _, _) | :same_in_capitals(_, _, _) => false
   }
 }
 
@@ -291,7 +291,8 @@ pub spec fn is_about(problem: Problem, port: Port) -> Bool {
       | :missing_port(named, _)
       | :unconfirmed(named, _)
       | :too_wide(named, _, _) => named == port
-    :stock_too_small(first, last, _) => first == port or last == port
+    :stock_too_small(first, last, _) | :same_in_capitals(first, last, _) =>
+      first == port or last == port
   }
 }
 

@@ -55,8 +55,16 @@ fn Twins.add(edit self, port: Port) {
   if @first.get_or_insert_by(id, () => port) != port { @second[id] = port }
 }
 
-// Returns why a port that's on a label can't be named in capitals, or none if it can.
-pub fn Twins.clash(self, port: Port) -> Clash? {
+// Returns why the ports on a label can't all be named in capitals, or none if they can.
+pub fn Twins.first_clash(self, ports: [Port]) -> Clash? {
+  for port in ports {
+    if @clash(port) is some(clash) { return clash }
+  }
+
+  none
+}
+
+fn Twins.clash(self, port: Port) -> Clash? {
   id = port.id().upper_ascii()
   first = @first.get(id) else panic("a port on a label is there, and has a cable")
   if first != port { return :ports(port, first) }

@@ -152,6 +152,7 @@ pub fn expect_reports(reported: [Problem], unlabeled: [Port], expected: Outcome)
     :unconfirmed(far, line) => "unconfirmed {far.id()} {line}"
     :too_wide(first, last, needed) => "wide {first.id()} {last.id()} {needed}"
     :stock_too_small(first, last, needed) => "small {first.id()} {last.id()} {needed}"
+    :same_in_capitals(first, last, _) => "same {first.id()} {last.id()}"
   })
 
   for group in expected.problems {

@@ -21,7 +21,7 @@ fn write_campus(more_at_hq: Str = "", more_at_lab: Str = "") {
 }
 
 // A plan as text, with ` / ` between the lines of a label.
-data Printed {
+pub data Printed {
   pairs: List<(Text, Text)> = [],
   problems: List<Text> = [],
   unlabeled: List<Text> = [],

@@ -1,0 +1,122 @@
+// Examples of labels in capitals, from the files to what's printed.
+
+import system { FakeDisk }
+import ../patchlabels
+import ./plugs { Printed }
+
+with Fs, Disk, FileInfo, FileControl = FakeDisk.new()
+
+// Writes a rack's file, whose lines are separated by semicolons.
+fn write(rack: Str, lines: Str) {
+  Fs.write_file("campus/{rack}.rack", lines.replace(";", "\n"))
+}
+
+fn write_campus(more_in_mdf: Str = "") {
+  write(
+    "Sci/mdf",
+    "panel core 48; panel FP 24; patch core.1 FP.1; trunk FP.1 idf-2a.pp_1.1; patch core.2 core.10; {more_in_mdf}",
+  )
+  write("Sci/idf-2a", "panel pp_1 24; panel Sw1 48; patch pp_1.1 Sw1.48")
+}
+
+fn runs(site: Str, width: Int) -> Printed {
+  plan = patchlabels.plan_site_in_capitals("campus", site, width)
+  Printed {
+    pairs: plan.runs.map(run => (run.first.text, run.last.text)),
+    problems: plan.problems.map(problem => "{problem}"),
+    unlabeled: plan.unlabeled.map(port => port.id()),
+  }
+}
+
+const run_pairs: List<(Text, Text)> = [
+  ("SCI.IDF-2A.SW1.48>SCI.MDF.CORE.1", "SCI.MDF.CORE.1>SCI.IDF-2A.SW1.48"),
+  ("SCI.MDF.CORE.2>SCI.MDF.CORE.10", "SCI.MDF.CORE.10>SCI.MDF.CORE.2"),
+]
+
+const long_run: List<Text> = [
+  "Sci.idf-2a.Sw1.48", "Sci.idf-2a.pp_1.1", "Sci.mdf.FP.1", "Sci.mdf.core.1",
+]
+
+test "a run label's text and identifier are in capitals, and its ports aren't" {
+  write_campus()
+  expect runs("Sci", 40) == Printed { pairs: run_pairs }
+
+  label = patchlabels.plan_site_in_capitals("campus", "Sci", 40).runs[0].first
+  expect label.id == "SCI.IDF-2A.SW1.48"
+  expect label.own.site == "Sci" and label.own.rack == "idf-2a" and label.own.panel == "Sw1"
+}
+
+test "without capitals, a label has the names as they're written" {
+  write_campus()
+  label = patchlabels.plan_site("campus", "Sci", 40).runs[0].first
+  expect label.text == "Sci.idf-2a.Sw1.48>Sci.mdf.core.1" and label.id == "Sci.idf-2a.Sw1.48"
+}
+
+test "a run that's too wide is reported by its names as they're written" {
+  write_campus()
+  expect runs("Sci", 30) == Printed {
+    pairs: [run_pairs[1]],
+    problems: ["the labels for Sci.idf-2a.Sw1.48 and Sci.mdf.core.1 need a width of 32"],
+    unlabeled: long_run,
+  }
+}
+
+test "so is a mistake" {
+  write_campus("patch core.2 core.11")
+  expect runs("Sci", 40) == Printed {
+    pairs: [run_pairs[0]],
+    problems: ["Sci.mdf.core.2 has more than one patch cable: Sci/mdf.rack:5, Sci/mdf.rack:6"],
+    unlabeled: ["Sci.mdf.core.2", "Sci.mdf.core.10", "Sci.mdf.core.11"],
+  }
+}
+
+test "a site is picked by its name as it's written" {
+  write_campus()
+  expect runs("SCI", 40) fails :unknown_site("SCI")
+}
+
+test "two runs that would share an identifier are both reported, and only in capitals" {
+  write_campus("panel CORE 48; patch CORE.10 CORE.11")
+  expect runs("Sci", 40) == Printed {
+    pairs: [run_pairs[0]],
+    problems: [
+      "the labels for Sci.mdf.CORE.10 and Sci.mdf.CORE.11 can't be in capitals: Sci.mdf.CORE.10 would read the same as Sci.mdf.core.10",
+      "the labels for Sci.mdf.core.2 and Sci.mdf.core.10 can't be in capitals: Sci.mdf.core.10 would read the same as Sci.mdf.CORE.10",
+    ],
+    unlabeled: ["Sci.mdf.CORE.10", "Sci.mdf.CORE.11", "Sci.mdf.core.2", "Sci.mdf.core.10"],
+  }
+
+  expect patchlabels.plan_site("campus", "Sci", 40).runs.size == 3
+}
+
+test "a run's two ends can't share an identifier either" {
+  write("HQ/R1", "panel A 1; panel a 1; patch A.1 a.1")
+  plan = runs("HQ", 40)
+  expect plan.pairs.is_empty() and plan.unlabeled == ["HQ.R1.A.1", "HQ.R1.a.1"]
+}
+
+test "names may differ only in case, so long as no label names a port that clashes" {
+  write_campus("panel fp 24; patch fp.1 fp.2; trunk fp.1 fp.3")
+  expect runs("Sci", 40)
+    == Printed { pairs: run_pairs + [("SCI.MDF.FP.2>SCI.MDF.FP.3", "SCI.MDF.FP.3>SCI.MDF.FP.2")] }
+}
+
+test "two sites that read the same don't give one identifier to two ports" {
+  for site in ["Sci", "SCI", "Art"] { write("{site}/R1", "panel A 2; patch A.1 A.2") }
+  (site, twin) = each(("Sci", "SCI"), ("SCI", "Sci"))
+  expect runs(site, 40) == Printed {
+    problems: [
+      "the labels for {site}.R1.A.1 and {site}.R1.A.2 can't be in capitals: site {site} would read the same as site {twin}",
+    ],
+    unlabeled: ["{site}.R1.A.1", "{site}.R1.A.2"],
+  }
+
+  expect runs("Art", 40) == Printed { pairs: [("ART.R1.A.1>ART.R1.A.2", "ART.R1.A.2>ART.R1.A.1")] }
+}
+
+test "they get their labels if both are read, and no ports clash" {
+  write("Sci/R1", "panel A 2; patch A.1 SCI.R1.A.2")
+  write("SCI/R1", "panel A 2; patch A.2 Sci.R1.A.1")
+  expect runs(each("Sci", "SCI"), 40)
+    == Printed { pairs: [("SCI.R1.A.2>SCI.R1.A.1", "SCI.R1.A.1>SCI.R1.A.2")] }
+}
