@@ -92,3 +92,21 @@ export fn plan_plugs(
     campus.plan_plugs(system.any_path(folder), Scope { site, rack }, Stock { width, lines })
   }
 }
+
+// Does what `plan_plugs` does, but with each label's lines and identifier in capitals. A cable is
+// reported and gets no labels if a port that they name could then be taken for another.
+export fn plan_plugs_in_capitals(
+  folder: Str,
+  site: Str,
+  width: Width,
+  lines: LineCount,
+  rack: Str?,
+) waits -> PlugPlan fails LoadError {
+  with RackFiles = OnDisk {} {
+    campus.plan_plugs_in_capitals(
+      system.any_path(folder),
+      Scope { site, rack },
+      Stock { width, lines },
+    )
+  }
+}

@@ -127,13 +127,24 @@ pub fn plan_plugs(campus: Path, scope: Scope, stock: Stock) -> PlugPlan fails Lo
     }
   }
 
-  racks = load_racks(campus, scope.site).racks
+  PlugPlan(load_scope(campus, scope).racks, scope, stock)
+}
+
+pub fn plan_plugs_in_capitals(campus: Path, scope: Scope, stock: Stock) -> PlugPlan
+    fails LoadError {
+  loaded = load_scope(campus, scope)
+  capitals.of_plugs(PlugPlan(loaded.racks, scope, stock), Twins(loaded.racks, loaded.unread))
+}
+
+// Reads the racks for the scope's site. If a rack was picked, it has to be among them.
+fn load_scope(campus: Path, scope: Scope) -> Loaded fails LoadError {
+  loaded = load_racks(campus, scope.site)
   if scope.rack is some(name)
-      and not racks.any(rack => rack.site == scope.site and rack.name == name) {
+      and not loaded.racks.any(rack => rack.site == scope.site and rack.name == name) {
     fail :unknown_rack(scope.site, name)
   }
 
-  PlugPlan(racks, scope, stock)
+  loaded
 }
 
 // The racks that a plan is made from, and the campus's other sites.

@@ -2,14 +2,9 @@
 
 import system { FakeDisk }
 import ../patchlabels
-import ./plugs { Printed }
+import ./plugs { Printed, write }
 
 with Fs, Disk, FileInfo, FileControl = FakeDisk.new()
-
-// Writes a rack's file, whose lines are separated by semicolons.
-fn write(rack: Str, lines: Str) {
-  Fs.write_file("campus/{rack}.rack", lines.replace(";", "\n"))
-}
 
 fn write_campus(more_in_mdf: Str = "") {
   write(
@@ -26,6 +21,10 @@ fn runs(site: Str, width: Int) -> Printed {
     problems: plan.problems.map(problem => "{problem}"),
     unlabeled: plan.unlabeled.map(port => port.id()),
   }
+}
+
+fn plugs(site: Str, width: Int, lines: Int, rack: Str? = none) -> Printed {
+  Printed.of(patchlabels.plan_plugs_in_capitals("campus", site, width, lines, rack))
 }
 
 const run_pairs: List<(Text, Text)> = [
@@ -119,4 +118,54 @@ test "they get their labels if both are read, and no ports clash" {
   write("SCI/R1", "panel A 2; patch A.2 Sci.R1.A.1")
   expect runs(each("Sci", "SCI"), 40)
     == Printed { pairs: [("SCI.R1.A.2>SCI.R1.A.1", "SCI.R1.A.1>SCI.R1.A.2")] }
+}
+
+const plug_pairs: List<(Text, Text)> = [
+  ("SCI.IDF-2A.SW1.48>PP_1.1 / >>MDF.CORE.1", "SCI.IDF-2A.PP_1.1>SW1.48 / <<MDF.CORE.1"),
+  ("SCI.MDF.FP.1>CORE.1 / <<IDF-2A.SW1.48", "SCI.MDF.CORE.1>FP.1 / >>IDF-2A.SW1.48"),
+  ("SCI.MDF.CORE.2>CORE.10", "SCI.MDF.CORE.10>CORE.2"),
+]
+
+test "plug labels are in capitals, in the order of the names as they're written" {
+  write_campus()
+  expect plugs("Sci", 24, 2) == Printed { pairs: plug_pairs }
+
+  label = patchlabels.plan_plugs_in_capitals("campus", "Sci", 24, 2, none).pairs[0].first
+  expect label.id == "SCI.IDF-2A.SW1.48" and label.plug.own.id() == "Sci.idf-2a.Sw1.48"
+}
+
+test "a rack is picked by its name as it's written, and lines break where they did" {
+  write_campus()
+  expect plugs("Sci", 19, 2, rack: "mdf") == Printed {
+    pairs: [plug_pairs[1], ("SCI.MDF.CORE.2 / >CORE.10", "SCI.MDF.CORE.10 / >CORE.2")],
+  }
+
+  name = each("r9", "MDF")
+  _ = plugs("Sci", 19, 2, rack: name) catch e {
+    expect e == :unknown_rack("Sci", name) and "{e}" == "there's no rack named {name} at site Sci"
+    return
+  }
+
+  panic("it was given a plan")
+}
+
+test "a plug that clashes costs just its own cable, even if its twin's rack isn't picked" {
+  write_campus()
+  write("Sci/MDF", "panel fp 2; patch fp.1 fp.2")
+  expect plugs("Sci", 24, 2, rack: "mdf") == Printed {
+    pairs: [plug_pairs[2]],
+    problems: [
+      "the labels for Sci.mdf.FP.1 and Sci.mdf.core.1 can't be in capitals: Sci.mdf.FP.1 would read the same as Sci.MDF.fp.1",
+    ],
+    unlabeled: ["Sci.mdf.FP.1", "Sci.mdf.core.1"],
+  }
+
+  expect plugs("Sci", 24, 2).pairs == [plug_pairs[0], plug_pairs[2]]
+}
+
+test "an end that clashes costs each cable of its run, since they all name it" {
+  write_campus("panel CORE 48; patch CORE.1 CORE.3")
+  plan = plugs("Sci", 24, 2)
+  expect plan.pairs == [plug_pairs[2]] and plan.problems.size == 3
+  expect plan.unlabeled == long_run[..2] + ["Sci.mdf.CORE.1", "Sci.mdf.CORE.3"] + long_run[2..]
 }

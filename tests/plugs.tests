@@ -2,11 +2,12 @@
 
 import system { FakeDisk }
 import ../patchlabels
+import ../src/plug_plan { PlugPlan }
 
 with Fs, Disk, FileInfo, FileControl = FakeDisk.new()
 
 // Writes a rack's file, whose lines are separated by semicolons.
-fn write(rack: Str, lines: Str) {
+pub fn write(rack: Str, lines: Str) {
   Fs.write_file("campus/{rack}.rack", lines.replace(";", "\n"))
 }
 
@@ -28,7 +29,10 @@ pub data Printed {
 }
 
 fn printed(site: Str, width: Int, lines: Int, rack: Str? = none) -> Printed {
-  plan = patchlabels.plan_plugs("campus", site, width, lines, rack)
+  Printed.of(patchlabels.plan_plugs("campus", site, width, lines, rack))
+}
+
+pub fn Printed.of(plan: PlugPlan) -> Printed {
   Printed {
     pairs: plan.pairs.map(pair => (pair.first.lines.join(" / "), pair.last.lines.join(" / "))),
     problems: plan.problems.map(problem => "{problem}"),
