@@ -5,9 +5,11 @@ use std::fmt::Display;
 use std::io::{self, BufWriter, Write};
 use std::process::ExitCode;
 
-use stet_patchlabels::{plan_plugs, plan_site, sites, stet, Problem};
+use stet_patchlabels::{
+    plan_plugs, plan_plugs_in_capitals, plan_site, plan_site_in_capitals, sites, stet, Problem,
+};
 
-const USAGE: &str = "usage: print-labels CAMPUS [SITE WIDTH [LINES [RACK]]]";
+const USAGE: &str = "usage: print-labels [--capitals] CAMPUS [SITE WIDTH [LINES [RACK]]]";
 
 fn main() -> ExitCode {
     run().unwrap_or_else(|error| {
@@ -22,15 +24,21 @@ fn run() -> Result<ExitCode, Box<dyn Error>> {
         .map(|arg| arg.into_string().map_err(|_| "arguments have to be UTF-8"))
         .collect::<Result<_, _>>()?;
 
-    match args.as_slice() {
+    let capitals = args.first().is_some_and(|arg| arg == "--capitals");
+    match &args[usize::from(capitals)..] {
         [campus] => stet::block_on(list_sites(campus)),
-        [campus, site, width] => stet::block_on(print_labels(campus, site, width)),
+        [campus, site, width] => stet::block_on(print_labels(campus, site, width, capitals)),
         [campus, site, width, lines] => {
-            stet::block_on(print_plugs(campus, site, width, lines, None))
+            stet::block_on(print_plugs(campus, site, width, lines, None, capitals))
         }
-        [campus, site, width, lines, rack] => {
-            stet::block_on(print_plugs(campus, site, width, lines, Some(rack)))
-        }
+        [campus, site, width, lines, rack] => stet::block_on(print_plugs(
+            campus,
+            site,
+            width,
+            lines,
+            Some(rack),
+            capitals,
+        )),
         _ => Err(USAGE.into()),
     }
 }
@@ -49,8 +57,18 @@ async fn list_sites(campus: &str) -> Result<ExitCode, Box<dyn Error>> {
 }
 
 /// Prints the site's run labels, one to a line, and reports its problems.
-async fn print_labels(campus: &str, site: &str, width: &str) -> Result<ExitCode, Box<dyn Error>> {
-    let plan = plan_site(campus, site, number("WIDTH", width)?).await?;
+async fn print_labels(
+    campus: &str,
+    site: &str,
+    width: &str,
+    capitals: bool,
+) -> Result<ExitCode, Box<dyn Error>> {
+    let width = number("WIDTH", width)?;
+    let plan = if capitals {
+        plan_site_in_capitals(campus, site, width).await?
+    } else {
+        plan_site(campus, site, width).await?
+    };
 
     let mut printer = BufWriter::new(io::stdout().lock());
     for run in &plan.runs {
@@ -68,9 +86,14 @@ async fn print_plugs(
     width: &str,
     lines: &str,
     rack: Option<&str>,
+    capitals: bool,
 ) -> Result<ExitCode, Box<dyn Error>> {
     let (width, lines) = (number("WIDTH", width)?, number("LINES", lines)?);
-    let plan = plan_plugs(campus, site, width, lines, rack).await?;
+    let plan = if capitals {
+        plan_plugs_in_capitals(campus, site, width, lines, rack).await?
+    } else {
+        plan_plugs(campus, site, width, lines, rack).await?
+    };
 
     let mut printer = BufWriter::new(io::stdout().lock());
     for pair in &plan.pairs {

@@ -5,6 +5,7 @@ use std::os::unix::ffi::OsStrExt;
 use std::process::Command;
 
 const CAMPUS: &str = concat!(env!("CARGO_MANIFEST_DIR"), "/../../examples/campus");
+const LOWERCASE: &str = concat!(env!("CARGO_MANIFEST_DIR"), "/../../examples/lowercase");
 
 /// Returns the command's exit code, its output and its errors.
 fn run(args: &[impl AsRef<OsStr>]) -> (i32, String, String) {
@@ -90,6 +91,37 @@ fn a_bad_rack_or_stock_prints_no_plug_labels() {
     let (code, labels, message) = run(&[CAMPUS, "HQ", "16", "0"]);
     assert_eq!((code, labels.as_str()), (2, ""));
     assert!(message.contains("lines"), "{message}");
+}
+
+#[test]
+fn run_labels_are_in_capitals_only_if_that_is_asked_for() {
+    let capitals = "SCI.IDF-2A.SW1.48>SCI.MDF.CORE.1\nSCI.MDF.CORE.1>SCI.IDF-2A.SW1.48\n\
+                    SCI.MDF.CORE.2>SCI.MDF.CORE.10\nSCI.MDF.CORE.10>SCI.MDF.CORE.2\n";
+    assert_eq!(
+        run(&["--capitals", LOWERCASE, "Sci", "40"]),
+        (0, capitals.into(), "".into())
+    );
+
+    let (_, labels, _) = run(&[LOWERCASE, "Sci", "40"]);
+    assert!(labels.starts_with("Sci.idf-2a.Sw1.48>Sci.mdf.core.1\n"));
+}
+
+#[test]
+fn so_are_plug_labels_for_a_site_or_a_rack() {
+    for rack in [&[][..], &["mdf"]] {
+        let args = [&["--capitals", LOWERCASE, "Sci", "19", "2"], rack].concat();
+        let (code, labels, problems) = run(&args[1..]);
+        assert!(labels.ends_with("Sci.mdf.core.10\n>core.2\n\n"));
+        assert_eq!(run(&args), (code, labels.to_ascii_uppercase(), problems));
+    }
+}
+
+#[test]
+fn capitals_make_no_difference_to_the_list_of_sites() {
+    assert_eq!(
+        run(&["--capitals", LOWERCASE]),
+        (0, "Sci\n".into(), "".into())
+    );
 }
 
 #[test]

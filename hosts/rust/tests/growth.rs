@@ -4,7 +4,9 @@ use std::fs;
 use std::path::Path;
 use std::time::{Duration, Instant};
 
-use stet_patchlabels::{plan_plugs, plan_site, stet, Plan, PlugPlan};
+use stet_patchlabels::{
+    plan_plugs, plan_plugs_in_capitals, plan_site, plan_site_in_capitals, stet, Plan, PlugPlan,
+};
 
 /// The text of each rack's file, by its `SITE/RACK`. The site that's planned is S1.
 type Campus = Vec<(String, String)>;
@@ -127,4 +129,29 @@ fn check_every_shape<P>(make: fn(&str) -> P) {
 fn time_keeps_in_step_with_size_in_every_shape() {
     check_every_shape(runs);
     check_every_shape(plugs);
+}
+
+/// One rack whose panels all have the same name in capitals, and a cable on each.
+fn spellings(size: usize) -> Campus {
+    let panel = |n: usize| {
+        let letter = |bit: usize| if n >> bit & 1 == 1 { 'a' } else { 'A' };
+        let name: String = (0..15).map(letter).collect();
+        format!("panel {name} 2\npatch {name}.1 {name}.2\n")
+    };
+
+    vec![("S1/R".into(), (0..size).map(panel).collect())]
+}
+
+#[test]
+fn time_keeps_in_step_with_the_ports_that_clash_in_capitals() {
+    let count_problems = |folder: &str| {
+        let runs = stet::block_on(plan_site_in_capitals(folder, "S1", 60)).unwrap();
+        let plugs = stet::block_on(plan_plugs_in_capitals(folder, "S1", 60, 1, None)).unwrap();
+        (runs.problems.len(), plugs.problems.len())
+    };
+
+    let (_, small) = timed_plan("spellings", spellings(1000), count_problems);
+    let (counts, large) = timed_plan("spellings", spellings(32_000), count_problems);
+    assert_eq!(counts, (32_000, 32_000));
+    assert!(large < small * 250, "{small:?}, and then {large:?}");
 }
