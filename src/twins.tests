@@ -1,4 +1,4 @@
-import ./port
+import ./port { Name }
 import ./rack
 
 // Makes a rack that has panels A and a, and then these lines.
