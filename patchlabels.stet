@@ -5,6 +5,7 @@ must only panic explicitly
 
 import system
 import ./src/campus { LoadError, OnDisk, RackFiles }
+import ./src/capital_rules
 import ./src/label { Width }
 import ./src/plan { Plan }
 import ./src/plug_plan { PlugPlan, Scope }
@@ -51,6 +52,25 @@ export fn plan_site(folder: Str, site: Str, width: Width) waits -> Plan fails Lo
 // reported and gets no labels if one of its ends could then be taken for another port.
 export fn plan_site_in_capitals(folder: Str, site: Str, width: Width) waits -> Plan
     fails LoadError {
+  // **No lowercase.**
+  claim if succeeds {
+    every run in result.runs { capital_rules.run_has_no_lowercase(run) }
+  }
+
+  // **Unique,** even where names differ only in case.
+  claim if succeeds { rules.has_unique_ids(result.runs) }
+
+  // **Every label fits.**
+  claim if succeeds {
+    every run in result.runs { rules.fits(run, width) }
+  }
+
+  // **Only the case differs** from a plan that keeps all of `plan_site`'s rules, apart from the
+  // runs whose ends clash.
+  claim if succeeds {
+    campus.is_site_in_capitals(system.any_path(folder), result, site, width)
+  }
+
   with RackFiles = OnDisk {} {
     campus.plan_site_in_capitals(system.any_path(folder), site, width)
   }

@@ -4,6 +4,7 @@ part campus/reads
 
 import io
 import printf
+import ./capital_rules
 import ./capitals
 import ./format
 import ./label { Width }
@@ -89,9 +90,7 @@ pub LoadError is Shown {
 pub fn sites(campus: Path) -> List<Name> fails LoadError {
   claim if succeeds {
     any list_folders(from) returned folders {
-      from == campus and every name: Name {
-        if folders.has(name) { result.has(name) }
-      }
+      from == campus and every name: Name { folders.has(name) == result.has(name) }
     }
   }
 
@@ -110,10 +109,20 @@ pub fn plan_site(campus: Path, site: Str, width: Width) -> Plan fails LoadError 
     }
   }
 
-  Plan(load_racks(campus, site).racks, site, width)
+  racks = load_racks(campus, site).racks
+  Plan(racks, site, width)
 }
 
 pub fn plan_site_in_capitals(campus: Path, site: Str, width: Width) -> Plan fails LoadError {
+  claim if succeeds { rules.has_unique_ids(result.runs) }
+  claim if succeeds {
+    every run in result.runs {
+      capital_rules.run_has_no_lowercase(run) and rules.fits(run, width)
+    }
+  }
+
+  claim if succeeds { is_site_in_capitals(campus, result, site, width) }
+
   loaded = load_racks(campus, site)
   capitals.of_runs(Plan(loaded.racks, site, width), Twins(loaded.racks, loaded.unread))
 }
@@ -127,7 +136,8 @@ pub fn plan_plugs(campus: Path, scope: Scope, stock: Stock) -> PlugPlan fails Lo
     }
   }
 
-  PlugPlan(load_scope(campus, scope).racks, scope, stock)
+  racks = load_scope(campus, scope).racks
+  PlugPlan(racks, scope, stock)
 }
 
 pub fn plan_plugs_in_capitals(campus: Path, scope: Scope, stock: Stock) -> PlugPlan
@@ -153,6 +163,7 @@ data Loaded { racks: List<Rack>, unread: List<Name> }
 // Reads the site's racks, and then those of each other site that its runs lead to.
 fn load_racks(campus: Path, site: Str) -> Loaded fails LoadError {
   claim if succeeds { are_racks_for(campus, result.racks, site) }
+  claim if succeeds { are_unread(campus, result.unread, result.racks) }
 
   // The name is looked for in the listing, since a disk that ignores case would open the folder
   // under any spelling, and each spelling would give its ports other identifiers.
@@ -167,6 +178,10 @@ fn load_racks(campus: Path, site: Str) -> Loaded fails LoadError {
     }
 
     invariant has_whole_site(campus, racks, site) or any name in wanted { name == site }
+    invariant every name in unread {
+      all.has(name) and every rack in racks { rack.site != name }
+    }
+
     invariant every name in all { unread.has(name) or has_whole_site(campus, racks, name) }
     invariant reached.site == site
       and every cable in rules.cables_in(racks) { reached.knows(cable) }
@@ -195,7 +210,13 @@ fn load_racks(campus: Path, site: Str) -> Loaded fails LoadError {
     reach.is_complete(reached, cables, port)
   }
 
-  Loaded { racks, unread: unread.keys() }
+  others = unread.keys()
+  prove every name in others {
+    all.has(name) and every rack in racks { rack.site != name }
+  }
+
+  prove every name in all { others.has(name) or has_whole_site(campus, racks, name) }
+  Loaded { racks, unread: others }
 }
 
 fn load_sites(campus: Path, names: [Name]) -> List<Rack> fails LoadError {

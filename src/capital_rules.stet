@@ -1,7 +1,10 @@
 // The terms that the claims about capitals are written in. None of them calls the code that it
 // judges.
 
+import ./label { Label }
+import ./plan { Plan, Run }
 import ./port { Port }
+import ./problem { Problem }
 import ./rack { Rack }
 import ./rules
 import ./twins { Clash }
@@ -41,4 +44,63 @@ pub spec fn is_clash_of(clash: Clash, port: Port, racks: [Rack], unread: [Text])
     :sites(site, twin) =>
       site == port.site and unread.has(twin) and in_capitals(twin) == in_capitals(site)
   }
+}
+
+pub spec fn has_no_lowercase(text: [u8]) -> Bool {
+  every c in text { not ('a' <= c <= 'z') }
+}
+
+spec fn is_label_in_capitals(label: Label, ordinary: Label) -> Bool {
+  label.id == in_capitals(ordinary.id)
+    and label.text == in_capitals(ordinary.text)
+    and label.own == ordinary.own
+    and label.far == ordinary.far
+}
+
+pub spec fn is_run_in_capitals(run: Run, ordinary: Run) -> Bool {
+  is_label_in_capitals(run.first, ordinary.first)
+    and is_label_in_capitals(run.last, ordinary.last)
+    and run.ports == ordinary.ports
+}
+
+pub spec fn run_has_no_lowercase(run: Run) -> Bool {
+  has_no_lowercase(run.first.id)
+    and has_no_lowercase(run.first.text)
+    and has_no_lowercase(run.last.id)
+    and has_no_lowercase(run.last.text)
+}
+
+// The problem is for this run, and gives a real clash of one of its ends.
+pub spec fn withholds_run(problem: Problem, run: Run, racks: [Rack], unread: [Text]) -> Bool {
+  problem is :same_in_capitals(first, last, clash)
+    and first == run.first.own
+    and last == run.last.own
+    and (is_clash_of(clash, first, racks, unread) or is_clash_of(clash, last, racks, unread))
+}
+
+// The plan has each of the ordinary runs in capitals, or else withholds it. It has all the ordinary
+// problems and unlabeled ports, and adds only those of the runs that it withholds.
+pub spec fn is_plan_in_capitals(plan: Plan, ordinary: Plan, racks: [Rack], unread: [Text]) -> Bool {
+  (every run in plan.runs {
+    is_unmistakable(run.first.own, racks, unread)
+      and is_unmistakable(run.last.own, racks, unread)
+      and any source in ordinary.runs { is_run_in_capitals(run, source) }
+  })
+    and (every source in ordinary.runs {
+      (any run in plan.runs { is_run_in_capitals(run, source) })
+        or ((any problem in plan.problems { withholds_run(problem, source, racks, unread) })
+          and every port in source.ports { plan.unlabeled.has(port) })
+    })
+    and (every problem in ordinary.problems { plan.problems.has(problem) })
+    and (every port in ordinary.unlabeled { plan.unlabeled.has(port) })
+    and (every problem in plan.problems {
+      ordinary.problems.has(problem)
+        or any source in ordinary.runs { withholds_run(problem, source, racks, unread) }
+    })
+    and every port in plan.unlabeled {
+      ordinary.unlabeled.has(port) or any source in ordinary.runs {
+        source.ports.has(port)
+          and any problem in plan.problems { withholds_run(problem, source, racks, unread) }
+      }
+    }
 }

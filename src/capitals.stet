@@ -1,17 +1,36 @@
 // Puts the labels of a finished plan in capitals, so that all the rest of it goes by the names as
 // they're written.
 
+import ./capital_rules
 import ./label { Label }
 import ./plan { Plan, Run }
 import ./plug { PlugLabel }
 import ./plug_plan { PlugPair, PlugPlan }
-import ./twins { Twins }
+import ./rules
+import ./twins { Twins, capitalize }
 
 // Withholds the labels of a run if either of its ends would read the same as another port.
 pub fn of_runs(take ordinary: Plan, twins: Twins) -> Plan {
+  proved require rules.has_unique_ids(ordinary.runs)
+  proved require every run in ordinary.runs { rules.ends_agree(run) }
+  claim capital_rules.is_plan_in_capitals(result, old ordinary, twins.racks, twins.unread)
+  claim rules.has_unique_ids(result.runs)
+
+  spec source = ordinary
   Plan { runs, problems, unlabeled } = take ordinary
   var plan = Plan { problems, unlabeled }
-  for run in take runs {
+  for done, run in take runs {
+    invariant capital_rules.is_plan_in_capitals(
+      plan,
+      Plan { ..source, runs: source.runs[..done] },
+      twins.racks,
+      twins.unread,
+    )
+    invariant rules.has_unique_ids(plan.runs)
+    invariant every each in plan.runs {
+      twins.allows(each.first.own) and twins.allows(each.last.own)
+    }
+
     if twins.first_clash([run.first.own, run.last.own]) is some(clash) {
       plan.problems.push(:same_in_capitals(run.first.own, run.last.own, clash))
       plan.unlabeled.extend(run.ports)
@@ -24,7 +43,7 @@ pub fn of_runs(take ordinary: Plan, twins: Twins) -> Plan {
 }
 
 fn of_label(label: Label) -> Label {
-  Label { ..label, id: label.id.upper_ascii(), text: label.text.upper_ascii() }
+  Label { ..label, id: capitalize(label.id), text: capitalize(label.text) }
 }
 
 // Withholds the labels of a cable if any port that they name would read the same as another.
@@ -45,9 +64,5 @@ pub fn of_plugs(take ordinary: PlugPlan, twins: Twins) -> PlugPlan {
 }
 
 fn of_plug_label(label: PlugLabel) -> PlugLabel {
-  PlugLabel {
-    ..label,
-    id: label.id.upper_ascii(),
-    lines: label.lines.map(line => line.upper_ascii()),
-  }
+  PlugLabel { ..label, id: capitalize(label.id), lines: label.lines.map(line => capitalize(line)) }
 }

@@ -14,6 +14,30 @@ pub spec fn are_racks_for(campus: Path, racks: [Rack], site: Str) -> Bool {
     }
 }
 
+// These are sites that none of the racks is at, and every other site was read whole.
+pub spec fn are_unread(campus: Path, unread: [Text], racks: [Rack]) -> Bool {
+  (every rack in racks { not unread.has(rack.site) }) and any list_folders(from) returned folders {
+    from == campus and (every name in unread { folders.has(name) }) and every name: Name {
+      if folders.has(name) { unread.has(name) or has_whole_site(campus, racks, name) }
+    }
+  }
+}
+
+// The plan is an ordinary one for the site's files, put in capitals.
+pub spec fn is_site_in_capitals(campus: Path, plan: Plan, site: Str, width: Int) -> Bool {
+  any racks: List<Rack> {
+    any unread: List<Text> {
+      any ordinary: Plan {
+        are_racks_for(campus, racks, site)
+          and are_unread(campus, unread, racks)
+          and rules.is_plan_for(ordinary, racks, site, width)
+          and (every run in ordinary.runs { rules.ends_agree(run) and rules.fits(run, width) })
+          and capital_rules.is_plan_in_capitals(plan, ordinary, racks, unread)
+      }
+    }
+  }
+}
+
 spec fn has_sites_reached(campus: Path, racks: [Rack], site: Str, folders: [Text]) -> Bool {
   cables = rules.cables_in(racks)
   every port: Port {
