@@ -122,6 +122,30 @@ export fn plan_plugs_in_capitals(
   lines: LineCount,
   rack: Str?,
 ) waits -> PlugPlan fails LoadError {
+  // **No lowercase.**
+  claim if succeeds {
+    every pair in result.pairs { capital_rules.pair_has_no_lowercase(pair) }
+  }
+
+  // **Unique,** even where names differ only in case.
+  claim if succeeds { plug_rules.has_unique_ids(result.pairs) }
+
+  // **Every label fits.**
+  claim if succeeds {
+    every pair in result.pairs { plug_rules.both_fit(pair, Stock { width, lines }) }
+  }
+
+  // **Only the case differs** from a plan that keeps all of `plan_plugs`'s rules, apart from the
+  // cables whose labels name a port that clashes.
+  claim if succeeds {
+    campus.is_scope_in_capitals(
+      system.any_path(folder),
+      result,
+      Scope { site, rack },
+      Stock { width, lines },
+    )
+  }
+
   with RackFiles = OnDisk {} {
     campus.plan_plugs_in_capitals(
       system.any_path(folder),

@@ -142,6 +142,15 @@ pub fn plan_plugs(campus: Path, scope: Scope, stock: Stock) -> PlugPlan fails Lo
 
 pub fn plan_plugs_in_capitals(campus: Path, scope: Scope, stock: Stock) -> PlugPlan
     fails LoadError {
+  claim if succeeds { plug_rules.has_unique_ids(result.pairs) }
+  claim if succeeds {
+    every pair in result.pairs {
+      capital_rules.pair_has_no_lowercase(pair) and plug_rules.both_fit(pair, stock)
+    }
+  }
+
+  claim if succeeds { is_scope_in_capitals(campus, result, scope, stock) }
+
   loaded = load_scope(campus, scope)
   capitals.of_plugs(PlugPlan(loaded.racks, scope, stock), Twins(loaded.racks, loaded.unread))
 }

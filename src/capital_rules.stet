@@ -3,6 +3,8 @@
 
 import ./label { Label }
 import ./plan { Plan, Run }
+import ./plug { Plug, PlugLabel }
+import ./plug_plan { PlugPair, PlugPlan }
 import ./port { Port }
 import ./problem { Problem }
 import ./rack { Rack }
@@ -101,6 +103,76 @@ pub spec fn is_plan_in_capitals(plan: Plan, ordinary: Plan, racks: [Rack], unrea
       ordinary.unlabeled.has(port) or any source in ordinary.runs {
         source.ports.has(port)
           and any problem in plan.problems { withholds_run(problem, source, racks, unread) }
+      }
+    }
+}
+
+spec fn is_plug_label_in_capitals(label: PlugLabel, ordinary: PlugLabel) -> Bool {
+  label.id == in_capitals(ordinary.id)
+    and label.plug == ordinary.plug
+    and label.lines.size == ordinary.lines.size
+    and every i, line in label.lines { line == in_capitals(ordinary.lines[i]) }
+}
+
+pub spec fn is_pair_in_capitals(pair: PlugPair, ordinary: PlugPair) -> Bool {
+  is_plug_label_in_capitals(pair.first, ordinary.first)
+    and is_plug_label_in_capitals(pair.last, ordinary.last)
+}
+
+pub spec fn pair_has_no_lowercase(pair: PlugPair) -> Bool {
+  has_no_lowercase(pair.first.id)
+    and has_no_lowercase(pair.last.id)
+    and (every line in pair.first.lines { has_no_lowercase(line) })
+    and every line in pair.last.lines { has_no_lowercase(line) }
+}
+
+spec fn names(plug: Plug, port: Port) -> Bool {
+  port == plug.own or port == plug.other or port == plug.end_beyond or port == plug.end_behind
+}
+
+// The problem is for this plug's cable, and gives a real clash of a port that its labels name.
+pub spec fn withholds_cable(problem: Problem, plug: Plug, racks: [Rack], unread: [Text]) -> Bool {
+  problem is :same_in_capitals(first, last, clash)
+    and first == plug.own
+    and last == plug.other
+    and any port: Port {
+      names(plug, port) and is_clash_of(clash, port, racks, unread)
+    }
+}
+
+// This says of a plug plan what `is_plan_in_capitals` does of a run plan.
+pub spec fn is_plug_plan_in_capitals(
+  plan: PlugPlan,
+  ordinary: PlugPlan,
+  racks: [Rack],
+  unread: [Text],
+) -> Bool {
+  (every pair in plan.pairs {
+    (every port: Port {
+      if names(pair.first.plug, port) { is_unmistakable(port, racks, unread) }
+    }) and any source in ordinary.pairs { is_pair_in_capitals(pair, source) }
+  })
+    and (every source in ordinary.pairs {
+      (any pair in plan.pairs { is_pair_in_capitals(pair, source) })
+        or ((any problem in plan.problems {
+          withholds_cable(problem, source.first.plug, racks, unread)
+        })
+          and plan.unlabeled.has(source.first.plug.own)
+          and plan.unlabeled.has(source.first.plug.other))
+    })
+    and (every problem in ordinary.problems { plan.problems.has(problem) })
+    and (every port in ordinary.unlabeled { plan.unlabeled.has(port) })
+    and (every problem in plan.problems {
+      ordinary.problems.has(problem) or any source in ordinary.pairs {
+        withholds_cable(problem, source.first.plug, racks, unread)
+      }
+    })
+    and every port in plan.unlabeled {
+      ordinary.unlabeled.has(port) or any source in ordinary.pairs {
+        (port == source.first.plug.own or port == source.first.plug.other)
+          and any problem in plan.problems {
+            withholds_cable(problem, source.first.plug, racks, unread)
+          }
       }
     }
 }

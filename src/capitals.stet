@@ -6,6 +6,7 @@ import ./label { Label }
 import ./plan { Plan, Run }
 import ./plug { PlugLabel }
 import ./plug_plan { PlugPair, PlugPlan }
+import ./plug_rules
 import ./rules
 import ./twins { Twins, capitalize }
 
@@ -48,9 +49,30 @@ fn of_label(label: Label) -> Label {
 
 // Withholds the labels of a cable if any port that they name would read the same as another.
 pub fn of_plugs(take ordinary: PlugPlan, twins: Twins) -> PlugPlan {
+  proved require plug_rules.has_unique_ids(ordinary.pairs)
+  proved require every pair in ordinary.pairs {
+    pair.first.id == rules.address(pair.first.plug.own)
+      and pair.last.id == rules.address(pair.first.plug.other)
+  }
+
+  claim capital_rules.is_plug_plan_in_capitals(result, old ordinary, twins.racks, twins.unread)
+  claim plug_rules.has_unique_ids(result.pairs)
+
+  spec source = ordinary
   PlugPlan { pairs, problems, unlabeled } = take ordinary
   var plan = PlugPlan { problems, unlabeled }
-  for pair in take pairs {
+  for done, pair in take pairs {
+    invariant capital_rules.is_plug_plan_in_capitals(
+      plan,
+      PlugPlan { ..source, pairs: source.pairs[..done] },
+      twins.racks,
+      twins.unread,
+    )
+    invariant plug_rules.has_unique_ids(plan.pairs)
+    invariant every each in plan.pairs {
+      twins.allows(each.first.plug.own) and twins.allows(each.first.plug.other)
+    }
+
     plug = pair.first.plug
     if twins.first_clash([plug.own, plug.other, plug.end_beyond, plug.end_behind]) is some(clash) {
       plan.problems.push(:same_in_capitals(plug.own, plug.other, clash))
