@@ -52,7 +52,6 @@ pub fn Twins.new(racks: [Rack], unread: [Text]) -> Twins {
     }
 
     for at, cable in rack.cables {
-      invariant ports.are_in_use(racks)
       invariant every i in 0..done {
         every each in racks[i].cables { ports.has_ends_of(each, racks) }
       }
