@@ -24,6 +24,11 @@ Add a number of lines, and optionally a rack, to get plug labels instead. Each i
     HQ.R2.SRV.1>A.1
     >>R1.SW.1
 
+For labels in capitals, of either kind, make `--capitals` the first argument. `--capitals examples/lowercase Sci 40` begins:
+
+    SCI.IDF-2A.SW1.48>SCI.MDF.CORE.1
+    SCI.MDF.CORE.1>SCI.IDF-2A.SW1.48
+
 It exits with 1 if it reports problems, and with 2 if there's no plan. Given only the folder, it lists the sites.
 
 ## Call it from Rust
@@ -56,6 +61,8 @@ fn main() -> Result<(), Box<dyn std::error::Error>> {
     })
 }
 ```
+
+For capitals, call `plan_site_in_capitals` or `plan_plugs_in_capitals`, with the same arguments.
 
 The calls run on any executor, but they read and plan on the thread that polls them, without yielding, so keep them off a UI's thread. Each call reads the files afresh.
 
@@ -95,8 +102,20 @@ A part goes on the current line if it fits there, and otherwise starts the next.
 
 Giving a rack only leaves things out. The same files are read, and a mistake is kept if its cabling has a port in that rack, wherever the mistake lies.
 
+## Capitals
+`plan_site_in_capitals` and `plan_plugs_in_capitals` turn `a` to `z` into `A` to `Z`, in each label's text or lines and in its identifier. Lines break where they did. Problems, failures, the unlabeled list and the ports that are given as data keep each name as it's written, so `label.own.id()` may differ from `label.id`. Picking and order go by the names as written too.
+
+**Names that differ only in case can cost labels,** since one identifier mustn't stand for two ports. A pair is withheld, with a `SameInCapitals` problem, if any port that its labels name has one of these clashes:
+
+| `Clash` | When |
+|-|-|
+| `Ports` | Another port that has a cable reads the same, as `mdf.core.1` and `mdf.CORE.1` do |
+| `Sites` | Its site reads the same as one that wasn't read, as `Sci` and `SCI` do, so there's no telling whether their ports do |
+
+The run's ports, or the cable's two, are then unlabeled. Rename one of the two, or print those labels without capitals.
+
 ## Problems
-Both calls report these mistakes. The ports that are connected to one get no labels, and are listed in `plan.unlabeled`. The site's other runs still get theirs.
+Every plan reports these mistakes. The ports that are connected to one get no labels, and are listed in `plan.unlabeled`. The site's other runs still get theirs.
 
 | Problem | When |
 |-|-|
@@ -106,7 +125,7 @@ Both calls report these mistakes. The ports that are connected to one get no lab
 | `MissingPort` | A line names a panel or a number that its rack doesn't have |
 | `Unconfirmed` | Only one of two sites lists a cable between them |
 
-Each call has one more problem, for labels that don't fit:
+Each kind of plan has one more problem, for labels that don't fit:
 - `TooWide`, from `plan_site`, says what width a run's labels need. All the run's ports are unlabeled.
 - `StockTooSmall`, from `plan_plugs`, names a cable's two ports, and the least width at which both its labels would fit that number of lines. Just those two ports are unlabeled, and the run's other cables still get their labels.
 
@@ -144,10 +163,19 @@ This holds of every plan that `plan_plugs` returns, whichever site or rack was p
 - Every port that's patched twice is reported, if it's at the picked site or rack, or cables lead to it from there.
 - Every problem that's reported is real, and none is `TooWide`. A `StockTooSmall` is for a cable whose labels don't both fit, and gives the least width at which they would.
 
-### Both
-Working out a plan from the racks always finishes.
+### Capitals
+This holds of every plan that the two calls for capitals return.
+- No label has a lowercase letter, in its text or its identifier.
+- No two labels have the same identifier, and every label fits.
+- It's made from an ordinary plan that keeps all the rules above. Each label differs from that plan's only in that `a` to `z` are capitals, and has the same ports as data.
+- No label names a port that has either kind of clash.
+- Each pair of the ordinary plan is there, or else a `SameInCapitals` gives a real clash for it, and its ports are unlabeled.
+- It has all the ordinary plan's problems and unlabeled ports, and no others but those.
 
-The proofs start from the listings and bytes that the disk gave, so they don't cover a file that's half saved, or is changed after it was read. Nor do they cover a cable that's listed only at a site that the plan doesn't read. They take Stet's own libraries on trust, and say nothing of a call that fails or panics. Ids and indexes are proved to be valid, apart from five assumptions that are checked on every call, and would panic. The rules are spelled out in src/rules.stet, src/plug_rules.stet, src/format.stet and src/campus/reads.stet.
+### All plans
+Working out an ordinary plan from the racks always finishes.
+
+The proofs start from the listings and bytes that the disk gave, so they don't cover a file that's half saved, or is changed after it was read. Nor do they cover a cable that's listed only at a site that the plan doesn't read. They take Stet's own libraries on trust, and say nothing of a call that fails or panics. Ids and indexes are proved to be valid, apart from six assumptions that are checked on every call, and would panic. The rules are spelled out in src/rules.stet, src/plug_rules.stet, src/capital_rules.stet, src/format.stet and src/campus/reads.stet.
 
 ## What's only tested
 These are compared with a plain model on random campuses:
@@ -158,9 +186,11 @@ These are compared with a plain model on random campuses:
 - That a plug plan has just the run plan's mistakes and their unlabeled ports, or those that reach the picked rack, and a `StockTooSmall` only for a cable that was asked for.
 - The order of a plug plan's pairs, problems and unlabeled ports, and which label of a pair is first.
 - That no two sites' or racks' plans give one port different labels of the same kind.
+- That a plan in capitals is made from the very plan that the ordinary call returns, keeps its order, and has no label for a pair that it reports.
+- That an identifier means one port across all of a campus's plans, with capitals or without.
 
 These have examples:
 - Finding the folders and files on a disk, including links and failed reads, and the list that `sites` returns.
 - Which picked racks, files and lines are refused, including comments that could hide a line, and the wording of messages.
-- That the time keeps in step with the size of the files, in ten shapes of campus.
-- The Rust caller. Its largest test has 1,000 racks and 96,000 runs of two patch cables, and either call takes 3 to 5 seconds and 1 GB.
+- That the time keeps in step with the size of the files, in ten shapes of campus, and in capitals when every port clashes.
+- The Rust caller. Its largest test has 1,000 racks and 96,000 runs of two patch cables, and either call takes 3 to 6 seconds and 1 GB. Measured by hand, capitals add about a second.

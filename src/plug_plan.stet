@@ -18,7 +18,8 @@ pub data PlugPair { first: PlugLabel, last: PlugLabel }
 pub data PlugPlan {
   pairs: List<PlugPair> = [],
   problems: List<Problem> = [],
-  // The ports that are connected to a mistake, and then those of each cable that doesn't fit.
+  // The ports that are connected to a mistake, and then those of each cable that doesn't fit, or
+  // can't be labeled in capitals.
   unlabeled: List<Port> = [],
 }
 
