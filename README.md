@@ -132,6 +132,11 @@ Each kind of plan has one more problem, for labels that don't fit:
 If a file can't be read, or has a line that can't be understood, the call fails with a `LoadError` that says where. There's no plan then, since the lost line could change where any run ends. An unknown site or rack is a `LoadError` too, and a width or a number of lines below 1 is refused.
 
 ## What's proved
+These limits apply to every rule below:
+- The rules go by the files that a plan read. They don't cover a cable that's listed only at a site that it didn't read, so a port that's patched twice in that way can still get a label.
+- Finding the files on the disk, and fetching their bytes, is only tested. A file that's half saved, or is changed after it was read, can give wrong labels.
+- They say nothing of a call that fails or panics, and they take Stet's own libraries on trust.
+
 ### Run labels
 This holds of every plan that `plan_site` returns.
 
@@ -141,7 +146,7 @@ Of its labels:
 - No label's text is longer than the width.
 
 Of what it's made from:
-- It takes in every rack file of the picked site, and of each site that has a folder and that the cables lead to, all from the campus's folder that the caller named.
+- It takes in every rack file that was found at the picked site, and at each site that the cables lead to.
 - It has each panel and cable that those files list, and no others.
 
 Of those cables, as far as they lead from the picked site, into other sites too:
@@ -149,7 +154,7 @@ Of those cables, as far as they lead from the picked site, into other sites too:
 - No port on a labeled run is patched twice or missing from its rack, and both sites list any cable of the run that joins two.
 - A run that has a patch cable gets its labels, unless it has one of the mistakes in the table, or is too wide.
 - Every port that has a patch cable is on a labeled run or in `plan.unlabeled`, and never both. Each unlabeled port is connected to one that a problem names.
-- Every port that's patched twice, every loop that has no such port, and every line that names a missing rack is reported.
+- Every port that's patched twice is reported, and so is every line that names a missing rack. A loop is reported too, unless its cabling has a port that's patched twice.
 - Every problem that's reported is real.
 
 ### Plug labels
@@ -160,22 +165,24 @@ This holds of every plan that `plan_plugs` returns, whichever site or rack was p
 - Each pair is for a patch cable that was asked for, and names its run's real ends. No port on that run is patched twice or missing from its rack, and both sites list any cable of it that joins two.
 - Each patch cable that was asked for has exactly one pair, or both its ports are in `plan.unlabeled`.
 - An unlabeled port has no label. It's connected to a mistake that's reported, or a `StockTooSmall` names it.
-- Every port that's patched twice is reported, if it's at the picked site or rack, or cables lead to it from there.
+- Every port that's patched twice is reported, if it's at the picked site or rack, or cables lead to it from there. That each of the other mistakes is reported is only tested.
 - Every problem that's reported is real, and none is `TooWide`. A `StockTooSmall` is for a cable whose labels don't both fit, and gives the least width at which they would.
 
 ### Capitals
 This holds of every plan that the two calls for capitals return.
 - No label has a lowercase letter, in its text or its identifier.
-- No two labels have the same identifier, and every label fits.
+- No two of its labels have the same identifier. That another plan never uses one of them for a different port is only tested.
+- Every label fits.
 - It's made from an ordinary plan that keeps all the rules above. Each label differs from that plan's only in that `a` to `z` are capitals, and has the same ports as data.
-- No label names a port that has either kind of clash.
-- Each pair of the ordinary plan is there, or else a `SameInCapitals` gives a real clash for it, and its ports are unlabeled.
-- It has all the ordinary plan's problems and unlabeled ports, and no others but those.
+- No label names a port that has a `Ports` or a `Sites` clash. A port that reads the same as one with no cable can still be named.
+- Each pair of the ordinary plan is there, or else it's withheld: a `SameInCapitals` gives a real clash for it, and its ports are unlabeled.
+- It keeps all the ordinary plan's problems and unlabeled ports, and adds only those of the pairs that are withheld.
 
 ### All plans
-Working out an ordinary plan from the racks always finishes.
+- Working out an ordinary plan from the racks always finishes.
+- No lookup inside the library goes out of range. That rests on six assumptions, which are checked on every call, and would panic if they were false.
 
-The proofs start from the listings and bytes that the disk gave, so they don't cover a file that's half saved, or is changed after it was read. Nor do they cover a cable that's listed only at a site that the plan doesn't read. They take Stet's own libraries on trust, and say nothing of a call that fails or panics. Ids and indexes are proved to be valid, apart from six assumptions that are checked on every call, and would panic. The rules are spelled out in src/rules.stet, src/plug_rules.stet, src/capital_rules.stet, src/format.stet and src/campus/reads.stet.
+The rules are spelled out in src/rules.stet, src/plug_rules.stet, src/capital_rules.stet, src/format.stet and src/campus/reads.stet.
 
 ## What's only tested
 These are compared with a plain model on random campuses:
