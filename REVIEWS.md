@@ -30,3 +30,29 @@ README.md or NOTES.md allows each of these, so they aren't counted as bugs. In 1
 4. **Should a last line with no line end get a warning?** If a save is cut short so that `patch A.3 A.12` ends at `A.1`, the labels are for `A.3` and `A.1`.
 5. **Should an empty folder, or a broken link, cost a site all its labels in capitals?** One named `hq` beside `HQ` does, with a problem for each pair. This is open question 2 in NOTES.md.
 6. **Should a link be followed if it leaves its folder and comes back?** `HQ/R2.rack`, as a link to `../HQ/R.rack`, stops the plan with "access is denied", though its target is within the site. Links to `R.rack`, and to that file's absolute path, both work.
+
+## 2027-01-07, at eb6a1fa
+I found no new bug. This review looked where the one above didn't. The code hasn't changed since then, so its bug and its six questions are still open.
+
+### What I tried
+All of it was on a release build, called from Rust.
+- A failing disk: 1,170 plans, each with one system call made to fail, in one of ten ways. All gave the right plan or none, but for one where a site's folder was said to be gone, which reported its rack as missing. A listing that took 35 seconds, locked and leased files, and a system without `openat2` all gave the right plan.
+- The campus's path, spelled in about 45 ways, with `..`, links, odd characters and NULs. A working folder that's deleted, or whose name isn't UTF-8. Stray files, and names such as `CON` and `-x`.
+- Changes between two calls in one process: another working folder, a moved link, a replaced campus, and a changed file with the same size and date. No answer was stale.
+- The calling program: a call that's dropped, nested or sent to another thread, and calls in a destructor, after a fork, under a stream of signals, on small stacks, and at about 1,500 memory limits. Each gave the right plan or an error.
+- Saving during a plan. Replacing files by renaming was always safe, with up to 1,500 racks, and on two kinds of file system. Other ways weren't: see 7 and 8.
+- 75,000 endings for a comment, including every pair of bytes other than CR and LF. None hid the next line.
+- Eight more large inputs, such as a mesh of 250,000 cables, a hub at another site, and 20,000 sites. The slowest took 3 seconds.
+
+### For the owner to decide
+README.md or NOTES.md allows each of these, so they aren't counted as bugs. In each, a misleading label is printed with no warning, and the exit code is 0. They start from this campus, whose right label is `HQ.R.A.1>HQ.Z.B.1`. "The short label" is `HQ.R.A.1>HQ.R.A.2`, which names a panel on the way as the run's end.
+
+    HQ/R.rack        HQ/Z.rack
+    panel A 24       panel B 24
+    patch A.1 A.2    trunk B.1 R.A.2
+
+7. **Should an empty rack file get a warning, and should a plan check that its files stayed the same?** With Z.rack at 0 bytes, as a crash or a full disk can leave it, the plan gives the short label. It also does so during an ordinary save that changes nothing. With Z.rack saved over and over, 13% of plans gave it when the file was rewritten in place, and 24% when the old one was first renamed to `Z.rack~`, as some editors do. One save is a brief risk, but the empty file lasts.
+8. **Should a plan keep to one version of a campus that's switched by a link?** Let `current` be a link to this campus, and switch it to and from a copy whose trunk is listed in R.rack instead. Each version gives the right label, and no file is ever changed. But 756 of 50,099 plans of `current` gave the short label, which is true of neither.
+9. **Should a rack file in a subfolder get a warning?** Move Z.rack to `HQ/floor2/Z.rack`, and the plan gives the short label. It's like 2, and sorting racks by floor is an easy thing to do.
+10. **Should a link be taken for a second rack or site?** Say a rack was renamed, and `HQ/R0.rack` is left as a link to `R.rack`. Without Z.rack, the one cable then gets two pairs, for `HQ.R.A.1` and `HQ.R0.A.1`. A link `OLD` to the site `HQ` likewise gives the same ports other identifiers, such as `OLD.R.A.1`.
+11. **Should a plan for one rack say that the site has mistakes elsewhere?** Mistype Z.rack's `R.A.2` as `r.A.2`. The site's plan gives the short label, but reports the missing rack `r`. Rack R's plug labels are `HQ.R.A.1>A.2` and `HQ.R.A.2>A.1`, which leave out the real end, and nothing is reported. The plug ticket asked for only the mistakes that reach the rack.
