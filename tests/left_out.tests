@@ -1,0 +1,111 @@
+// Examples of a rack whose file is there, but would leave its cables out of the plan. A label would
+// then name a panel on the way as its run's end, so there has to be no plan.
+
+import file_details
+import io
+import system { FakeDisk }
+import ../patchlabels
+
+with Fs, Disk, FileInfo, FileControl = FakeDisk.new()
+
+fn write(file: Str, contents: [u8]) { Fs.write_file("campus/{file}", contents) }
+
+// Only Z's file, which is saved under the name given, says that R's run goes on to Z.
+fn write_campus(z_file: Str = "Z.rack", more_in_r: Str = "") {
+  write("HQ/R.rack", "panel A 24\npatch A.1 A.2\n{more_in_r}")
+  write("HQ/{z_file}", "panel B 24\ntrunk B.1 R.A.2\n")
+}
+
+const right_labels: List<Text> = ["HQ.R.A.1>HQ.Z.B.1", "HQ.Z.B.1>HQ.R.A.1"]
+
+// Returns HQ's run labels, and expects no problems.
+fn labels() -> List<Text> {
+  plan = patchlabels.plan_site("campus", "HQ", 40)
+  expect plan.problems.is_empty()
+  plan.runs.flat_map(run => [run.first.text, run.last.text])
+}
+
+pub type PlanKind = runs | runs_in_capitals | plugs | plugs_in_capitals | rack | rack_in_capitals
+
+// Returns why there's no plan of this kind for HQ, or for its rack R.
+pub fn refusal(kind: PlanKind) -> Text? {
+  picked: Str? = if kind is :rack | :rack_in_capitals { "R" } else { none }
+  {
+    match kind {
+      :runs => _ = patchlabels.plan_site("campus", "HQ", 40)
+      :runs_in_capitals => _ = patchlabels.plan_site_in_capitals("campus", "HQ", 40)
+      :plugs | :rack => _ = patchlabels.plan_plugs("campus", "HQ", 24, 2, picked)
+      :plugs_in_capitals | :rack_in_capitals =>
+        _ = patchlabels.plan_plugs_in_capitals("campus", "HQ", 24, 2, picked)
+    }
+  } catch e {
+    return "{e}"
+  }
+
+  none
+}
+
+fn expect_refusal(message: Str) {
+  for kind in PlanKind.all { expect (kind, refusal(kind)) == (kind, message) }
+}
+
+pub fn stray_message(site: Str, file: Str, rack: Str) -> Text {
+  "{site}/{file}: this isn't read, since rack {rack}'s file belongs at {site}/{rack}.rack"
+}
+
+test "a rack's file with more after its name stops the plan" {
+  file = each("Z.rack.txt", "Z.RACK.TXT")
+  write_campus(file)
+  expect_refusal(stray_message("HQ", file, "Z"))
+  expect patchlabels.sites("campus") == ["HQ"]
+}
+
+test "so does one in a subfolder, even if that's named like the file" {
+  file = each("floor2/Z.rack", "floor2/room4/Z.rack", "floor2/Z.rack.txt", "Z.rack/Z.rack")
+  write_campus(file)
+  expect_refusal(stray_message("HQ", file, "Z"))
+}
+
+test "so does a subfolder that can't be listed, unless it's hidden" {
+  write_campus()
+  for folder in ["floor2/room4", ".trash", "floor2/.trash"] {
+    io.make_folders(system.any_path("campus/HQ/{folder}"))
+  }
+
+  Fs.denied.extend(["campus/HQ/.trash", "campus/HQ/floor2/.trash"])
+  expect labels() == right_labels
+
+  file_details.chmod("campus/HQ/floor2/room4", each(0o000, 0o300))
+  expect_refusal("campus/HQ/floor2/room4: access is denied")
+}
+
+test "backups, hidden files, other files and links to folders are passed over" {
+  write_campus()
+  for file in ["Z.rack.bak", "old/Z.rack"] { write("HQ/{file}", "nonsense\n") }
+  for file in [".retired/R9.rack", "R9.rack~", "notes.txt", "photos/front.jpg"] {
+    write("HQ/{file}", "")
+  }
+
+  file_details.make_symlink("..", "campus/HQ/photos/up")
+  expect labels() == right_labels
+}
+
+// Puts a file at LAB, which HQ's cables lead to only once `link_lab` is called.
+fn write_lab(file: Str) {
+  write_campus()
+  write("LAB/Q.rack", "panel A 24")
+  write("LAB/{file}", "")
+}
+
+fn link_lab() {
+  write_campus(more_in_r: "patch A.5 LAB.Q.A.1")
+  write("LAB/Q.rack", "panel A 24\npatch A.1 HQ.R.A.5")
+}
+
+test "a stray at another site stops the plan only if that site is read" {
+  write_lab("E.rack.txt")
+  expect labels() == right_labels
+
+  link_lab()
+  expect_refusal(stray_message("LAB", "E.rack.txt", "E"))
+}
