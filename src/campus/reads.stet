@@ -72,7 +72,10 @@ spec fn was_read(campus: Path, rack: Rack) -> Bool {
 
 spec fn has_whole_site(campus: Path, racks: [Rack], site: Str) -> Bool {
   any list_files(from, listed) returned files {
-    from == campus and listed == site and has_each_file(racks, site, files)
+    from == campus
+      and listed == site
+      and has_each_file(racks, site, files)
+      and has_each_rack_named(racks, site, files)
   }
 }
 
@@ -82,6 +85,26 @@ spec fn has_each_file(racks: [Rack], site: Str, files: [Text]) -> Bool {
       any rack in racks { is_file_of(rack, site, file) }
     }
   }
+}
+
+// No rack is left out that one of the files is named for, whichever folder that's in.
+spec fn has_each_rack_named(racks: [Rack], site: Str, files: [Text]) -> Bool {
+  every file in files {
+    every name: Name {
+      if is_named_for(file, name) {
+        any rack in racks { rack.site == site and rack.name == name }
+      }
+    }
+  }
+}
+
+// The path's last part is NAME.rack, or that and a dot and more, with `.rack` in either case.
+spec fn is_named_for(path: Str, name: Str) -> Bool {
+  file = path.cut_last('/').1 else path
+  file.cut('.') is (stem, some(rest))
+    and stem == name
+    and rest.cut('.').0.equals_no_case_ascii("rack")
+    and rest.cut('.').1 != ""
 }
 
 spec fn is_file_of(rack: Rack, site: Str, file: Str) -> Bool {
