@@ -3,6 +3,8 @@
 ## Open questions
 1. **What should capitals do with names that differ only in case?** `mdf.core.1` and `mdf.CORE.1` are two ports, and would both be printed and filed as `SCI.MDF.CORE.1`, against rules 1 and 2. For now, labels that name either are withheld and reported (rule 10). That's only if both ports have a cable. Should an empty port that reads the same be enough?
 2. **May capitals read a site that no cabling leads to?** With folders `Sci` and `SCI`, a plan for one can't tell which identifiers the other uses. For now it isn't read, so neither site gets labels in capitals, unless cabling leads to the other. Reading it would save those that don't really clash.
+3. **Is `old/R 1.rack` or `R 1.rack.txt` a stray?** For now it isn't, and is passed over: a stray's NAME has to be a name that a rack could have. Otherwise `old/Z (copy).rack` would stop the plan, and no rack's file could make it a backup.
+4. **Should a link that's named like a stray be followed out of its site?** For now it isn't, so there's no telling that it leads to a folder, and it counts as a stray. So does a broken one. Links with other names are passed over wherever they lead.
 
 ## Rules that must always hold
 Only the picked site, and the sites that its cabling leads to, are read. So rules 4 to 6 don't cover a cable that only some other site lists.
@@ -17,10 +19,12 @@ Only the picked site, and the sites that its cabling leads to, are read. So rule
 8. In capitals, no label has a lowercase letter, in its text or its identifier.
 9. A label in capitals differs from the ordinary label for that port only in the case of its letters. Everything but a label's text and identifier keeps each name as it's written, and is picked and ordered by that.
 10. In capitals, no label names a port that reads the same as another real port with a cable, or whose site reads the same as one that wasn't read. Both labels of the pair are withheld, and a problem says why.
+11. No plan is given while a site that it reads has a stray that isn't a backup.
 
 ## Other rules
 - A site's folder has to have a name. Other folders, such as `.git` or `old copies`, aren't sites.
-- Hidden files, subfolders and files that don't end in `.rack` are passed over. A file such as `R 1.rack` or `R1.RACK` stops the plan, so that a rack isn't left out unnoticed.
+- A stray is a backup only if its NAME is the rack's exactly, so `z.rack.bak` isn't one of `Z.rack`. A folder named `Z.rack` isn't a rack's file. `Z.rack.rack` is a stray, and not a misnamed file.
+- Anything that isn't hidden and can't be looked up stops the plan, since it may be a subfolder.
 - A rack's file may have CR LF or CR line ends, a UTF-8 byte order mark, and comments in any encoding.
 - A comment that goes on past another of Unicode's line breaks (U+000B, U+000C, U+0085, U+2028 or U+2029) stops the plan, since it could hide a cable.
 - A port's number may have leading zeros, which aren't printed.

@@ -83,6 +83,19 @@ A campus is a folder, which has a folder for each site, and in that a file for e
 
 **Another site's files are read only if a run or a spare trunk leads there.** So a plan can miss a mistake. If only LAB's file says `patch A.1 HQ.R1.A.1`, LAB's plan reports it. But unless HQ's own cables lead to LAB, HQ's plan labels that port as if the cable weren't there. Planning each site finds every such line.
 
+### Files that stop a plan
+If a rack were left out, a label could name a panel on the way as its run's end. So every kind of plan fails if a site that it reads has one of these. If it has several, one is named.
+
+| `LoadError` | When |
+|-|-|
+| `BadFileName` | A file in the site's own folder ends in `.rack`, but is misnamed, as `R 1.rack` or `Z.RACK` is |
+| `StrayFile` | There's a stray that isn't a backup |
+| `Unreadable` | A rack's file can't be read, or a subfolder can't be listed |
+
+A *stray* is a file that's named NAME.rack and then a dot and more, such as `HQ/Z.rack.txt`, or that's named NAME.rack and is in a subfolder, such as `HQ/floor2/Z.rack`. Strays count at any depth, and with `.rack` in any case of letters. If the site's own folder has NAME.rack, the stray is a backup and is passed over. So are all other files, and hidden files, hidden folders and links to folders.
+
+A stray's contents never count, so **one beside a rack's real file is ignored even if it's newer.**
+
 ## Run labels
 `plan_site` gives one pair for each run, for its outer ends. A label reads `OWN>FAR`, as in `HQ.R1.SW.1>HQ.R2.SRV.1`. Its identifier is the first half, which is its own port's full address.
 
@@ -179,8 +192,9 @@ This holds of every plan that the two calls for capitals return.
 - It keeps all the ordinary plan's problems and unlabeled ports, and adds only those of the pairs that are withheld.
 
 ### All plans
+- There's no plan if a stray that isn't a backup is among the files that were found at a site that's read.
 - Working out an ordinary plan from the racks always finishes.
-- No lookup inside the library goes out of range. That rests on six assumptions, which are checked on every call, and would panic if they were false.
+- No lookup inside the library goes out of range. That rests on seven assumptions, which are checked on every call, and would panic if they were false.
 
 The rules are spelled out in src/rules.stet, src/plug_rules.stet, src/capital_rules.stet, src/format.stet and src/campus/reads.stet.
 
@@ -195,6 +209,7 @@ These are compared with a plain model on random campuses:
 - That no two sites' or racks' plans give one port different labels of the same kind.
 - That a plan in capitals is made from the very plan that the ordinary call returns, keeps its order, and has no label for a pair that it reports.
 - That an identifier means one port across all of a campus's plans, with capitals or without.
+- That strays are found at any depth, that the failure names one, and that backups and the other files that are passed over don't stop a plan or change it.
 
 These have examples:
 - Finding the folders and files on a disk, including links and failed reads, and the list that `sites` returns.

@@ -171,7 +171,14 @@ test "a disk that fails never makes another site's racks look missing" {
 }
 
 test "a message doesn't pass a file's control characters on to a terminal" {
-  (file, text) = each(("R1.rack", "patch \u{1b}[2J A.1"), ("\u{1b}[2J.rack", ""))
+  (file, text) = each(
+    ("R1.rack", "patch \u{1b}[2J A.1"),
+    ("\u{1b}[2J.rack", ""),
+    ("\u{1b}[2J/R1.rack", ""),
+    ("locked\u{1b}[2J/notes.txt", ""),
+  )
+
   write("HQ/{file}", text)
+  Fs.denied.push("campus/HQ/locked\u{1b}[2J")
   expect refusal("HQ") is some(message) and message.contains("[2J") and not message.has('\u{1b}')
 }

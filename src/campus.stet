@@ -23,7 +23,8 @@ pub port RackFiles {
   // Lists the folders directly inside the campus's, in order.
   folders(campus: Path) reads campus within forever -> ok(List<Text>) | failed(io.Error)
 
-  // Lists the names in a site's folder, in order, apart from its subfolders.
+  // Lists the files in a site's folder and its subfolders, in order, by paths such as old/R1.rack.
+  // It leaves out hidden files, hidden folders and links to folders.
   names(campus: Path, site: Str) reads campus within forever -> ok(List<Text>) | failed(io.Error)
   contents(campus: Path, site: Str, file: Str) reads campus within forever
     -> ok(List<u8>) | failed(io.Error)
@@ -38,8 +39,7 @@ pub OnDisk is RackFiles {
   }
 
   fn names(self, campus: Path, site: Str) -> RackFiles.names {
-    names = io.list_names("{campus}/{site}") catch e { return :failed(e) }
-    :ok(names.filter(name => not is_known_folder("{campus}/{site}/{name}")))
+    :ok(files_below("{campus}/{site}") catch e { return :failed(e) })
   }
 
   fn contents(self, campus: Path, site: Str, file: Str) -> RackFiles.contents {
@@ -55,8 +55,28 @@ fn may_be_folder(campus: Path, entry: io.Entry) -> Bool {
   target?.kind is none | some(:folder)
 }
 
-// What can't be looked up is taken for a file, so that a rack isn't left out unnoticed. Reading it
-// then says what's wrong.
+// `io.walk` would drop a file that's listed and then can't be found, and would fail on a hidden one
+// that can't be looked up.
+fn files_below(top: Path) -> List<Text> {
+  var files = List<Text>(), waiting = visible_names(top)
+  while waiting.pop() is some(below) {
+    path = top.inside(below) else panic("a path that's made of listed names is valid")
+    match io.stat_no_follow(path)?.kind {
+      some(:folder) => waiting.append(visible_names(path).map(name => "{below}/{name}"))
+      some(:link) if is_known_folder(path) => {}
+      else => files.push(below)
+    }
+  }
+
+  files.sorted()
+}
+
+// Editors and file managers leave hidden files beside the real ones.
+fn visible_names(folder: Path) -> List<Text> {
+  io.list_names(folder).filter(name => not name.starts_with("."))
+}
+
+// A link that can't be followed is taken for a file, so that a rack isn't left out unnoticed.
 fn is_known_folder(path: Path) -> Bool {
   stat = io.stat(path) catch _ { return false }
   stat?.kind is some(:folder)
@@ -73,6 +93,8 @@ pub type LoadError =
   | interrupted
   // The rack that was picked has no file at the site.
   | unknown_rack(site: Text, name: Text)
+  // The file at this path below the site's folder is named for a rack that has no file of its own.
+  | stray_file(site: Text, file: Text, rack: Text)
 
 pub LoadError is Shown {
   fn text(self) -> Text {
@@ -80,9 +102,10 @@ pub LoadError is Shown {
       :unknown_site(name) => "there's no site named {name}"
       :bad_file_name(site, file) => "{site}/{printf.replace_control_chars(file)}: a rack's file has to be NAME.rack, with only ASCII letters, digits, - and _ in NAME"
       :bad_line(bad) => "{bad}"
-      :unreadable(path, reason) => "{path}: {reason}"
+      :unreadable(path, reason) => "{printf.replace_control_chars(path)}: {reason}"
       :interrupted => "reading the rack files was interrupted"
       :unknown_rack(site, name) => "there's no rack named {name} at site {site}"
+      :stray_file(site, file, name) => "{site}/{printf.replace_control_chars(file)}: this isn't read, since rack {name}'s file belongs at {site}/{name}{rack.extension}"
     }
   }
 }
@@ -224,7 +247,11 @@ fn load_racks(campus: Path, site: Str) -> Loaded fails LoadError {
     all.has(name) and every rack in racks { rack.site != name }
   }
 
-  prove every name in all { others.has(name) or has_whole_site(campus, racks, name) }
+  prove every name: Name {
+    if all.has(name) { others.has(name) or has_whole_site(campus, racks, name) }
+  }
+
+  prove every rack in racks { not others.has(rack.site) }
   Loaded { racks, unread: others }
 }
 
@@ -250,17 +277,48 @@ fn load_site(campus: Path, site: Name) -> List<Rack> fails LoadError {
   var racks = List<Rack>()
   for done, file in files {
     invariant has_each_file(racks, site, files[..done])
+    invariant every each in files[..done] {
+      if looks_like_rack_file(each) { rack_name(each) is not none }
+    }
 
     if looks_like_rack_file(file) { racks.push(load_rack(campus, site, file)) }
   }
 
+  check_strays(site, files)
   racks
 }
 
-// Editors and file managers leave hidden files beside the real ones. A name such as R1.RACK counts,
-// so that it's refused and not passed over.
+// A stray is passed over only as a backup, of a rack whose own file is there too.
+fn check_strays(site: Name, files: [Text]) fails LoadError {
+  // A misnamed file such as R1.RACK isn't a stray, and has been refused already.
+  proved require every file in files {
+    if looks_like_rack_file(file) { rack_name(file) is not none }
+  }
+
+  claim if succeeds { has_each_rack_named(files) }
+
+  listed = Set.of(files)
+  for file in files {
+    if stray_name(file) is some(name) and not listed.has("{name}{rack.extension}") {
+      fail :stray_file(site, file, name)
+    }
+  }
+}
+
+// A name such as R1.RACK counts, so that it's refused and not passed over.
 fn looks_like_rack_file(file: Str) -> Bool {
-  not file.starts_with(".") and file.lower_ascii().ends_with(rack.extension)
+  claim if must_be_read(file) { result }
+
+  not file.has('/') and file.lower_ascii().ends_with(rack.extension) and stray_name(file) is none
+}
+
+// Returns the rack that a stray is named for. A stray has more after its NAME.rack, as R1.rack.txt
+// does, or else is in a subfolder.
+fn stray_name(path: Str) -> Name? {
+  (name, rest) = (path.cut_last('/').1 else path).cut('.')
+  (extension, more) = (try rest).cut('.')
+  is_stray = if more is some(text) { not text.is_empty() } else { path.has('/') }
+  if is_stray and extension.equals_no_case_ascii("rack") { Name.of(name) } else { none }
 }
 
 fn load_rack(campus: Path, site: Name, file: Str) -> Rack fails LoadError {

@@ -109,3 +109,15 @@ test "a stray at another site stops the plan only if that site is read" {
   link_lab()
   expect_refusal(stray_message("LAB", "E.rack.txt", "E"))
 }
+
+test "a disk that fails never hides a stray" {
+  write_campus("floor2/room4/Z.rack")
+  simulate(() => {
+    _ = patchlabels.plan_site("campus", "HQ", 40) catch e {
+      expect e is :stray_file("HQ", "floor2/room4/Z.rack", "Z") | :unreadable(_, _) | :interrupted
+      return
+    }
+
+    panic("it was given a plan")
+  })
+}

@@ -3,7 +3,7 @@
 part of campus
 
 // The racks are those in the files of the picked site, and of each site that its cables lead to.
-// None of them is made up or left out.
+// None of them is made up or left out, and those sites' strays are all backups.
 pub spec fn are_racks_for(campus: Path, racks: [Rack], site: Str) -> Bool {
   (every rack in racks {
     was_read(campus, rack) and has_whole_site(campus, racks, rack.site)
@@ -72,27 +72,38 @@ spec fn was_read(campus: Path, rack: Rack) -> Bool {
 
 spec fn has_whole_site(campus: Path, racks: [Rack], site: Str) -> Bool {
   any list_files(from, listed) returned files {
-    from == campus
-      and listed == site
-      and has_each_file(racks, site, files)
-      and has_each_rack_named(racks, site, files)
+    from == campus and listed == site and leaves_no_rack_out(racks, site, files)
   }
+}
+
+spec fn leaves_no_rack_out(racks: [Rack], site: Str, files: [Text]) -> Bool {
+  opaque
+  has_each_file(racks, site, files) and has_each_rack_named(files)
 }
 
 spec fn has_each_file(racks: [Rack], site: Str, files: [Text]) -> Bool {
   every file in files {
-    if file.ends_with(".rack") and not file.starts_with(".") {
+    if must_be_read(file) {
       any rack in racks { is_file_of(rack, site, file) }
     }
   }
 }
 
-// No rack is left out that one of the files is named for, whichever folder that's in.
-spec fn has_each_rack_named(racks: [Rack], site: Str, files: [Text]) -> Bool {
+// A name such as R1.rack.rack ends as a rack's file does, and yet is a stray's.
+spec fn must_be_read(file: Str) -> Bool {
+  opaque
+  file.ends_with(".rack") and not file.has('/') and every name: Name {
+    if is_named_for(file, name) { file == name.bytes + ".rack" }
+  }
+}
+
+// Each rack that one of the files is named for, in whichever folder, has its own file among them.
+spec fn has_each_rack_named(files: [Text]) -> Bool {
+  opaque
   every file in files {
     every name: Name {
       if is_named_for(file, name) {
-        any rack in racks { rack.site == site and rack.name == name }
+        any own in files { own == name.bytes + ".rack" }
       }
     }
   }

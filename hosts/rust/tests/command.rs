@@ -1,7 +1,9 @@
 //! Runs the built command on real files.
 
 use std::ffi::OsStr;
+use std::fs;
 use std::os::unix::ffi::OsStrExt;
+use std::path::Path;
 use std::process::Command;
 
 const CAMPUS: &str = concat!(env!("CARGO_MANIFEST_DIR"), "/../../examples/campus");
@@ -55,6 +57,29 @@ fn a_failure_prints_no_labels() {
         run(&[CAMPUS, "HQ", "wide"]),
         (2, "".into(), "WIDTH has to be a whole number\n".into())
     );
+}
+
+/// Makes a campus with the rack HQ/R and one more file, and expects every kind of plan to fail.
+fn assert_no_plan(campus: &str, file: &str, text: &str, message: &str) {
+    let campus = Path::new(env!("CARGO_TARGET_TMPDIR")).join(campus);
+    let _ = fs::remove_dir_all(&campus);
+    fs::create_dir_all(campus.join(file).parent().unwrap()).unwrap();
+    fs::write(campus.join("HQ/R.rack"), "panel A 24\npatch A.1 A.2\n").unwrap();
+    fs::write(campus.join(file), text).unwrap();
+    for lettering in [&[][..], &["--capitals"]] {
+        for stock in [&["40"][..], &["24", "2"], &["24", "2", "R"]] {
+            let args = [lettering, &[campus.to_str().unwrap(), "HQ"], stock].concat();
+            assert_eq!(run(&args), (2, "".into(), format!("{file}: {message}\n")));
+        }
+    }
+}
+
+#[test]
+fn a_stray_prints_no_labels() {
+    let message = "this isn't read, since rack Z's file belongs at HQ/Z.rack";
+    for file in ["HQ/Z.rack.txt", "HQ/floor2/room4/Z.rack"] {
+        assert_no_plan("stray", file, "panel B 24\ntrunk B.1 R.A.2\n", message);
+    }
 }
 
 #[test]

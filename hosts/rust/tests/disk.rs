@@ -36,6 +36,34 @@ fn a_subfolder_is_passed_over_whatever_its_name() {
 }
 
 #[test]
+fn backups_and_links_to_folders_are_passed_over() {
+    let campus = campus("backups");
+    fs::create_dir(campus.join("HQ/old")).unwrap();
+    fs::write(campus.join("HQ/old/R1.rack"), "nonsense").unwrap();
+    fs::write(campus.join("../outside/R2.rack"), RACK).unwrap();
+    for (target, link) in [("..", "up"), ("..", "R3.rack"), ("../../../outside", "out")] {
+        symlink(target, campus.join("HQ/old").join(link)).unwrap();
+    }
+    assert_eq!(labels(&campus, "HQ").unwrap(), ["HQ.R1.A.1>HQ.R1.A.2"]);
+}
+
+#[test]
+fn a_link_that_cannot_be_followed_may_be_a_stray() {
+    for target in ["../../outside/R1.rack", "../../outside", "gone"] {
+        let campus = campus("stray-link");
+        symlink(target, campus.join("HQ/R2.rack.txt")).unwrap();
+        let outcome = stet::block_on(plan_site(campus.to_str().unwrap(), "HQ", 40));
+        assert!(
+            matches!(
+                outcome,
+                Err(stet::Error::Failed(LoadError::StrayFile { .. }))
+            ),
+            "{target}"
+        );
+    }
+}
+
+#[test]
 fn a_site_may_be_a_link_within_the_campus_and_no_further() {
     let campus = campus("site-links");
     symlink("HQ", campus.join("NEAR")).unwrap();
