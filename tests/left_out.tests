@@ -90,7 +90,23 @@ test "backups, hidden files, other files and links to folders are passed over" {
   expect labels() == right_labels
 }
 
-// Puts a file at LAB, which HQ's cables lead to only once `link_lab` is called.
+pub fn empty_message(site: Str, file: Str) -> Text {
+  "{site}/{file} is empty: restore it, or give it a comment if the rack has nothing in it yet"
+}
+
+test "an empty rack file stops the plan" {
+  write_campus()
+  write("HQ/Z.rack", each("", "\u{feff} \r\n\r\n"))
+  expect_refusal(empty_message("HQ", "Z.rack"))
+}
+
+test "one with only a comment is a placeholder" {
+  write_campus()
+  write("HQ/Z.rack", "# nothing here yet")
+  expect labels() == ["HQ.R.A.1>HQ.R.A.2", "HQ.R.A.2>HQ.R.A.1"]
+}
+
+// Puts an empty file at LAB, which HQ's cables lead to only once `link_lab` is called.
 fn write_lab(file: Str) {
   write_campus()
   write("LAB/Q.rack", "panel A 24")
@@ -108,6 +124,14 @@ test "a stray at another site stops the plan only if that site is read" {
 
   link_lab()
   expect_refusal(stray_message("LAB", "E.rack.txt", "E"))
+}
+
+test "so does an empty rack file" {
+  write_lab("E.rack")
+  expect labels() == right_labels
+
+  link_lab()
+  expect_refusal(empty_message("LAB", "E.rack"))
 }
 
 test "a disk that fails never hides a stray" {
