@@ -145,3 +145,28 @@ test "a disk that fails never hides a stray" {
     panic("it was given a plan")
   })
 }
+
+const blanks: List<Text> = [
+  " ",
+  "\t",
+  "\n",
+  "\r",
+  "\r\n",
+  "\u{b}",
+  "\u{c}",
+  "\u{85}",
+  "\u{a0}",
+  "\u{2028}",
+  "\u{3000}",
+  "\u{feff}",
+]
+
+test "a rack's file is called empty exactly if it's all white space" (picks: List<u8>) {
+  write_campus()
+  blank = picks.map(pick => blanks[Int(pick) % blanks.size]).join("")
+  write("HQ/Z.rack", blank)
+  expect_refusal(empty_message("HQ", "Z.rack"))
+
+  write("HQ/Z.rack", "{blank}{each("#", "panel B 24", "x")}{blank}")
+  expect refusal(:runs) != empty_message("HQ", "Z.rack")
+}

@@ -66,8 +66,14 @@ spec fn has_sites_reached(campus: Path, racks: [Rack], site: Str, folders: [Text
 
 spec fn was_read(campus: Path, rack: Rack) -> Bool {
   any read_file(from, site, file) returned bytes {
-    from == campus and is_file_of(rack, site, file) and format.is_rack_in(rack, bytes.utf8_lossy())
+    from == campus and is_file_of(rack, site, file) and is_saved_as(rack, bytes.utf8_lossy())
   }
+}
+
+// A blank text is no rack's, since it's what a crash leaves in place of one.
+spec fn is_saved_as(rack: Rack, text: Str) -> Bool {
+  opaque
+  format.is_rack_in(rack, text) and not text.is_blank()
 }
 
 spec fn has_whole_site(campus: Path, racks: [Rack], site: Str) -> Bool {
