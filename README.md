@@ -90,11 +90,14 @@ If a rack were left out, a label could name a panel on the way as its run's end.
 |-|-|
 | `BadFileName` | A file in the site's own folder ends in `.rack`, but is misnamed, as `R 1.rack` or `Z.RACK` is |
 | `StrayFile` | There's a stray that isn't a backup |
+| `EmptyFile` | A rack's file has nothing in it but white space or a byte order mark |
 | `Unreadable` | A rack's file can't be read, or a subfolder can't be listed |
 
 A *stray* is a file that's named NAME.rack and then a dot and more, such as `HQ/Z.rack.txt`, or that's named NAME.rack and is in a subfolder, such as `HQ/floor2/Z.rack`. Strays count at any depth, and with `.rack` in any case of letters. If the site's own folder has NAME.rack, the stray is a backup and is passed over. So are all other files, and hidden files, hidden folders and links to folders.
 
 A stray's contents never count, so **one beside a rack's real file is ignored even if it's newer.**
+
+A file with a comment isn't empty, so a new rack can have a placeholder. **A file that's cut short but isn't empty may go unnoticed,** and give wrong labels.
 
 ## Run labels
 `plan_site` gives one pair for each run, for its outer ends. A label reads `OWN>FAR`, as in `HQ.R1.SW.1>HQ.R2.SRV.1`. Its identifier is the first half, which is its own port's full address.
@@ -192,7 +195,7 @@ This holds of every plan that the two calls for capitals return.
 - It keeps all the ordinary plan's problems and unlabeled ports, and adds only those of the pairs that are withheld.
 
 ### All plans
-- There's no plan if a stray that isn't a backup is among the files that were found at a site that's read.
+- There's no plan if an empty rack file, or a stray that isn't a backup, is among the files that were found at a site that's read.
 - Working out an ordinary plan from the racks always finishes.
 - No lookup inside the library goes out of range. That rests on seven assumptions, which are checked on every call, and would panic if they were false.
 
@@ -210,9 +213,10 @@ These are compared with a plain model on random campuses:
 - That a plan in capitals is made from the very plan that the ordinary call returns, keeps its order, and has no label for a pair that it reports.
 - That an identifier means one port across all of a campus's plans, with capitals or without.
 - That strays are found at any depth, that the failure names one, and that backups and the other files that are passed over don't stop a plan or change it.
+- That a file is called empty only if it is.
 
 These have examples:
 - Finding the folders and files on a disk, including links and failed reads, and the list that `sites` returns.
-- Which picked racks, files and lines are refused, including comments that could hide a line, and the wording of messages.
+- Which picked racks, misnamed files and lines are refused, including comments that could hide a line, and the wording of messages.
 - That the time keeps in step with the size of the files, in ten shapes of campus, and in capitals when every port clashes.
 - The Rust caller. Its largest test has 1,000 racks and 96,000 runs of two patch cables, and either call takes 3 to 6 seconds and 1 GB. Measured by hand, capitals add about a second.

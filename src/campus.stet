@@ -95,6 +95,8 @@ pub type LoadError =
   | unknown_rack(site: Text, name: Text)
   // The file at this path below the site's folder is named for a rack that has no file of its own.
   | stray_file(site: Text, file: Text, rack: Text)
+  // A rack's file has nothing but white space or a byte order mark, as a crash can leave it.
+  | empty_file(site: Text, file: Text)
 
 pub LoadError is Shown {
   fn text(self) -> Text {
@@ -106,6 +108,8 @@ pub LoadError is Shown {
       :interrupted => "reading the rack files was interrupted"
       :unknown_rack(site, name) => "there's no rack named {name} at site {site}"
       :stray_file(site, file, name) => "{site}/{printf.replace_control_chars(file)}: this isn't read, since rack {name}'s file belongs at {site}/{name}{rack.extension}"
+      :empty_file(site, file) =>
+        "{site}/{file} is empty: restore it, or give it a comment if the rack has nothing in it yet"
     }
   }
 }
@@ -328,6 +332,7 @@ fn load_rack(campus: Path, site: Name, file: Str) -> Rack fails LoadError {
 
   // Only a comment can hold anything but ASCII, so its encoding doesn't matter.
   text = read_file(campus, site, file).utf8_lossy()
+  if text.is_blank() { fail :empty_file(site, file) }
   rack.parse(text, site, name) catch e { fail :bad_line(e) }
 }
 

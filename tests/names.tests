@@ -36,6 +36,7 @@ test "valid files get their labels, whatever their names and numbers" (seed: Int
       expected.push("{at}.1>{at}.{size}")
     }
 
+    if lines.is_empty() { lines.push("# nothing here yet") }
     rng.shuffle(edit lines)
     Fs.write_file("campus/{site}/{rack}.rack", lines.join("\n"))
   }

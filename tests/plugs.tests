@@ -146,10 +146,10 @@ test "a rack is told of a mistake on its cabling, wherever that lies" {
   }
 }
 
-test "a rack has to have a file at the picked site, though that may be empty" {
+test "a rack has to have a file at the picked site, though that may be a placeholder" {
   write_campus(more_at_hq: "patch SW.9 R9.A.1")
-  write("HQ/R3", "")
-  write("LAB/R4", "")
+  write("HQ/R3", "# nothing here yet")
+  write("LAB/R4", "# nothing here yet")
   expect printed("HQ", 16, 3, rack: "R3") == Printed {}
 
   name = each("R9", "R4", "r1", "", "R1.rack", "../LAB/R1")

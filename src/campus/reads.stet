@@ -71,9 +71,9 @@ spec fn was_read(campus: Path, rack: Rack) -> Bool {
 }
 
 // A blank text is no rack's, since it's what a crash leaves in place of one.
-spec fn is_saved_as(rack: Rack, text: Str) -> Bool {
+spec fn is_saved_as(rack: Rack, text: [u8]) -> Bool {
   opaque
-  format.is_rack_in(rack, text) and not text.is_blank()
+  format.is_rack_in(rack, text) and any c in utf8_chars(text) { not is_blank_char(c) }
 }
 
 spec fn has_whole_site(campus: Path, racks: [Rack], site: Str) -> Bool {

@@ -69,16 +69,24 @@ fn assert_no_plan(campus: &str, file: &str, text: &str, message: &str) {
     for lettering in [&[][..], &["--capitals"]] {
         for stock in [&["40"][..], &["24", "2"], &["24", "2", "R"]] {
             let args = [lettering, &[campus.to_str().unwrap(), "HQ"], stock].concat();
-            assert_eq!(run(&args), (2, "".into(), format!("{file}: {message}\n")));
+            assert_eq!(run(&args), (2, "".into(), format!("{file}{message}\n")));
         }
     }
 }
 
 #[test]
 fn a_stray_prints_no_labels() {
-    let message = "this isn't read, since rack Z's file belongs at HQ/Z.rack";
+    let message = ": this isn't read, since rack Z's file belongs at HQ/Z.rack";
     for file in ["HQ/Z.rack.txt", "HQ/floor2/room4/Z.rack"] {
         assert_no_plan("stray", file, "panel B 24\ntrunk B.1 R.A.2\n", message);
+    }
+}
+
+#[test]
+fn an_empty_rack_file_prints_no_labels() {
+    let message = " is empty: restore it, or give it a comment if the rack has nothing in it yet";
+    for text in ["", "\u{feff} \r\n\r\n"] {
+        assert_no_plan("empty", "HQ/Z.rack", text, message);
     }
 }
 
