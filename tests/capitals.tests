@@ -169,3 +169,38 @@ test "an end that clashes costs each cable of its run, since they all name it" {
   expect plan.pairs == [plug_pairs[2]] and plan.problems.size == 3
   expect plan.unlabeled == long_run[..2] + ["Sci.mdf.CORE.1", "Sci.mdf.CORE.3"] + long_run[2..]
 }
+
+test "a run label doesn't name a port that reads the same as one with no cable" {
+  write("X/R", "panel a 9; panel A 9; panel S 9; patch a.2 S.3")
+  expect runs("X", 40) == Printed {
+    problems: [
+      "the labels for X.R.S.3 and X.R.a.2 can't be in capitals: X.R.a.2 would read the same as X.R.A.2",
+    ],
+    unlabeled: ["X.R.S.3", "X.R.a.2"],
+  }
+}
+
+test "it may name one whose number the other panel doesn't reach" {
+  write("X/R", "panel a 24; panel A 9; panel S 9; patch a.2 S.3; patch a.12 S.4")
+  expect runs("X", 40) == Printed {
+    pairs: [("X.R.S.4>X.R.A.12", "X.R.A.12>X.R.S.4")],
+    problems: [
+      "the labels for X.R.S.3 and X.R.a.2 can't be in capitals: X.R.a.2 would read the same as X.R.A.2",
+    ],
+    unlabeled: ["X.R.S.3", "X.R.a.2"],
+  }
+
+  expect patchlabels.plan_site("campus", "X", 40).runs.size == 2
+}
+
+test "a port with no cable costs plug labels too, however many ports its panel has" {
+  write("X/R", "panel A 9; panel S 9; patch S.1 A.1; trunk A.1 Z.B.1")
+  write("X/Z", "panel B 9")
+  write("X/z", "panel b {each(4_000_000_000, Int.max_value())}")
+  expect plugs("X", 24, 2) == Printed {
+    problems: [
+      "the labels for X.R.A.1 and X.R.S.1 can't be in capitals: X.Z.B.1 would read the same as X.z.b.1",
+    ],
+    unlabeled: ["X.R.A.1", "X.R.S.1"],
+  }
+}
