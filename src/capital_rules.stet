@@ -24,14 +24,11 @@ pub spec fn is_in_use(racks: [Rack], port: Port) -> Bool {
   rules.has_cable(rules.cables_in(racks), port) and rules.has_port(racks, port)
 }
 
-// No other port that's in use reads the same in capitals, and nor could one at an unread site. A
-// port that's there can only be lacking too if two racks have one name, which no folder allows.
+// No other port of the racks reads the same in capitals, and nor could one at an unread site.
 pub spec fn is_unmistakable(port: Port, racks: [Rack], unread: [Text]) -> Bool {
   opaque
   (every site in unread { in_capitals(site) != in_capitals(port.site) }) and every twin: Port {
-    if is_in_use(racks, twin) and not rules.lacks_port(racks, twin) and twin != port {
-      id_in_capitals(twin) != id_in_capitals(port)
-    }
+    if rules.has_port(racks, twin) and twin != port { id_in_capitals(twin) != id_in_capitals(port) }
   }
 }
 
@@ -41,7 +38,7 @@ pub spec fn is_clash_of(clash: Clash, port: Port, racks: [Rack], unread: [Text])
   match clash {
     :ports(named, twin) => named == port
       and twin != port
-      and is_in_use(racks, twin)
+      and rules.has_port(racks, twin)
       and id_in_capitals(twin) == id_in_capitals(port)
     :sites(site, twin) =>
       site == port.site and unread.has(twin) and in_capitals(twin) == in_capitals(site)

@@ -1,3 +1,4 @@
+import random
 import ./port { Name }
 import ./rack
 
@@ -38,4 +39,31 @@ test "a site that wasn't read could have any port" {
   racks = [rack_at("HQ", "R1", "patch A.1 A.2")]
   expect Twins(racks, ["LAB", "hq"]).message_for("A.1") == "site HQ would read the same as site hq"
   expect Twins(racks, ["LAB", "lab"]).message_for("A.1") is none
+}
+
+// The random campuses have few spellings of a panel. Here there are up to 16, of any sizes.
+test "a port clashes exactly if another reads the same, whatever the panels' sizes" (seed: Int) {
+  var rng = random.new(seed), racks = List<Rack>(), ports = List<Port>()
+  for (site, name) in [("H", "R"), ("H", "r"), ("h", "R"), ("h", "r"), ("H", "Q")] {
+    var lines = List<Text>()
+    for panel in ["ab", "aB", "Ab", "AB", "ab1"] {
+      if rng.below(4) > 0 { continue }
+      size = 1 + rng.below(6)
+      lines.push("panel {panel} {size}")
+      for number in 1..=size { ports.push(Port { site, rack: name, panel, number }) }
+    }
+
+    rng.shuffle(edit lines)
+    racks.push(rack.parse(lines.join("\n"), site, name))
+  }
+
+  rng.shuffle(edit racks)
+  twins = Twins(racks, [])
+  for port in ports {
+    alike = ports.filter(other => other != port and other.id().equals_no_case_ascii(port.id()))
+    match twins.clash(port) {
+      none => expect alike == []
+      some(clash) => expect alike.any(twin => clash == :ports(port, twin))
+    }
+  }
 }

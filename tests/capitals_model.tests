@@ -20,7 +20,7 @@ with Fs, Disk, FileInfo, FileControl = FakeDisk.new()
 const renamings: List<(Text, Text)> = [("S", "n"), ("R2", "r1"), ("B", "a"), ("WW", "zW")]
 
 // A random campus, after some of the renamings.
-data Campus { wires: List<Wire> = [], racks: List<(Text, Text)> = [], ports: Set<Text> = Set() }
+data Campus { wires: List<Wire> = [], racks: List<(Text, Text)> = [], ports: List<Address> = [] }
 
 // The seed's low bits choose the renamings.
 fn renamed(text: Str, seed: Int) -> Text {
@@ -51,7 +51,7 @@ fn write_campus(folder: Str, seed: Int) -> Campus {
       campus.racks.push((renamed(site, seed), renamed(rack, seed)))
       for panel in ["A", "B"] {
         for number in 1..=panel_size(site, rack, panel) {
-          campus.ports.add(renamed("{site}.{rack}.{panel}.{number}", seed))
+          campus.ports.push(renamed_port(Address { site, rack, panel, number }, seed))
         }
       }
     }
@@ -91,11 +91,10 @@ fn are_twins(a: Str, b: Str) -> Bool { a != b and capital(a) == capital(b) }
 // Words each reason that a plan for `site` has for not naming these ports in capitals.
 fn Campus.clashes(self, site: Str, named: [Port]) -> List<Text> {
   loaded = model.loaded_sites(@wires, site)
-  cabled = @wires.filter(wire => loaded.has(wire.site)).flat_map(wire => [wire.a, wire.b])
   var found = List<Text>()
   for port in named {
-    for twin in cabled {
-      if loaded.has(twin.site) and @ports.has("{twin}") and are_twins(port.id(), "{twin}") {
+    for twin in @ports {
+      if twin.number == port.number and loaded.has(twin.site) and are_twins(port.id(), "{twin}") {
         found.push("{port.id()} would read the same as {twin}")
       }
     }
