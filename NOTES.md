@@ -1,10 +1,8 @@
 # Notes
 
 ## Open questions
-1. **What should capitals do with names that differ only in case?** `mdf.core.1` and `mdf.CORE.1` are two ports, and would both be printed and filed as `SCI.MDF.CORE.1`, against rules 1 and 2. For now, labels that name either are withheld and reported (rule 10). That's only if both ports have a cable. Should an empty port that reads the same be enough?
-2. **May capitals read a site that no cabling leads to?** With folders `Sci` and `SCI`, a plan for one can't tell which identifiers the other uses. For now it isn't read, so neither site gets labels in capitals, unless cabling leads to the other. Reading it would save those that don't really clash.
-3. **Is `old/R 1.rack` or `R 1.rack.txt` a stray?** For now it isn't, and is passed over: a stray's NAME has to be a name that a rack could have. Otherwise `old/Z (copy).rack` would stop the plan, and no rack's file could make it a backup.
-4. **Should a link that's named like a stray be followed out of its site?** For now it isn't, so there's no telling that it leads to a folder, and it counts as a stray. So does a broken one. Links with other names are passed over wherever they lead.
+1. **Is `old/R 1.rack` or `R 1.rack.txt` a stray?** For now it isn't, and is passed over: a stray's NAME has to be a name that a rack could have. Otherwise `old/Z (copy).rack` would stop the plan, and no rack's file could make it a backup.
+2. **Should a link that's named like a stray be followed out of its site?** For now it isn't, so there's no telling that it leads to a folder, and it counts as a stray. So does a broken one. Links with other names are passed over wherever they lead.
 
 ## Rules that must always hold
 Only the picked site, and the sites that its cabling leads to, are read. So rules 4 to 6 don't cover a cable that only some other site lists.
@@ -18,7 +16,7 @@ Only the picked site, and the sites that its cabling leads to, are read. So rule
 7. A run with nothing wrong gets its labels, and so does each of its patch cables that was asked for and whose plug labels fit. No problem is reported that isn't real. In capitals, rule 10 comes first.
 8. In capitals, no label has a lowercase letter, in its text or its identifier.
 9. A label in capitals differs from the ordinary label for that port only in the case of its letters. Everything but a label's text and identifier keeps each name as it's written, and is picked and ordered by that.
-10. In capitals, no label names a port that reads the same as another real port with a cable, or whose site reads the same as one that wasn't read. Both labels of the pair are withheld, and a problem says why.
+10. In capitals, no label names a port that reads the same as another port of a rack that was read, with a cable or without, or whose site reads the same as one that wasn't read. Both labels of the pair are withheld, and a problem says why.
 11. No plan is given while a site that it reads has an empty rack file, or a stray that isn't a backup.
 
 ## Other rules
@@ -40,3 +38,4 @@ Only the picked site, and the sites that its cabling leads to, are read. So rule
 - In a plug plan, the cables that don't fit come after the other problems, in that same order. Each adds its two ports to the unlabeled list, the lesser first.
 - A picked rack has to have a file at the picked site, under exactly that name. That's checked once the files are read, so a bad file is reported first.
 - In capitals, the pairs that are withheld under rule 10 come after all other problems, in the order that they'd have been printed. Each has one problem, and adds its run's ports, or its cable's two, to the unlabeled list. A pair that doesn't fit is reported only for that.
+- A pair with several clashes is reported for just one. If several other ports read the same, the one that's named is on the largest of their panels.

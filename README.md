@@ -125,10 +125,10 @@ Giving a rack only leaves things out. The same files are read, and a mistake is 
 
 | `Clash` | When |
 |-|-|
-| `Ports` | Another port that has a cable reads the same, as `mdf.core.1` and `mdf.CORE.1` do |
+| `Ports` | Another port of a rack that was read reads the same, with a cable or without, as `mdf.core.1` and `mdf.CORE.1` do |
 | `Sites` | Its site reads the same as one that wasn't read, as `Sci` and `SCI` do, so there's no telling whether their ports do |
 
-The run's ports, or the cable's two, are then unlabeled. Rename one of the two, or print those labels without capitals.
+So with `panel a 24` and `panel A 9`, `a.2` clashes and `a.12` doesn't. The run's ports, or the cable's two, are then unlabeled. Rename one of the two, or print those labels without capitals.
 
 ## Problems
 Every plan reports these mistakes. The ports that are connected to one get no labels, and are listed in `plan.unlabeled`. The site's other runs still get theirs.
@@ -190,7 +190,7 @@ This holds of every plan that the two calls for capitals return.
 - No two of its labels have the same identifier. That another plan never uses one of them for a different port is only tested.
 - Every label fits.
 - It's made from an ordinary plan that keeps all the rules above. Each label differs from that plan's only in that `a` to `z` are capitals, and has the same ports as data.
-- No label names a port that has a `Ports` or a `Sites` clash. A port that reads the same as one with no cable can still be named.
+- No label names a port that has a `Ports` or a `Sites` clash.
 - Each pair of the ordinary plan is there, or else it's withheld: a `SameInCapitals` gives a real clash for it, and its ports are unlabeled.
 - It keeps all the ordinary plan's problems and unlabeled ports, and adds only those of the pairs that are withheld.
 
@@ -218,5 +218,5 @@ These are compared with a plain model on random campuses:
 These have examples:
 - Finding the folders and files on a disk, including links and failed reads, and the list that `sites` returns.
 - Which picked racks, misnamed files and lines are refused, including comments that could hide a line, and the wording of messages.
-- That the time keeps in step with the size of the files, in ten shapes of campus, and in capitals when every port clashes.
+- That the time keeps in step with the size of the files, in ten shapes of campus, and in capitals when every port clashes or a panel has billions.
 - The Rust caller. Its largest test has 1,000 racks and 96,000 runs of two patch cables, and either call takes 3 to 6 seconds and 1 GB. Measured by hand, capitals add about a second.

@@ -19,11 +19,6 @@ pub spec fn in_capitals(text: [u8]) -> List<u8> { text.map(c => capital(c)) }
 
 pub spec fn id_in_capitals(port: Port) -> List<u8> { in_capitals(rules.address(port)) }
 
-// The port is there, and has a cable.
-pub spec fn is_in_use(racks: [Rack], port: Port) -> Bool {
-  rules.has_cable(rules.cables_in(racks), port) and rules.has_port(racks, port)
-}
-
 // No other port of the racks reads the same in capitals, and nor could one at an unread site.
 pub spec fn is_unmistakable(port: Port, racks: [Rack], unread: [Text]) -> Bool {
   opaque

@@ -4,7 +4,7 @@ part problem/proofs
 
 import ./circuit { Circuit }
 import ./label { Width }
-import ./port { Port, PortNumber }
+import ./port { Name, Port, PortNumber }
 import ./rack { Cable, Kind, Line, Rack }
 import ./rules
 import ./twins { Clash }
@@ -51,7 +51,7 @@ pub Problem is Shown {
 
 // The size of each panel, by its site and rack, and then by its name.
 pub type Inventory {
-  panels: Map<(Text, Text), Map<Text, PortNumber>>,
+  panels: Map<(Text, Text), Map<Name, PortNumber>>,
   pub readonly racks: ProofOnly<List<Rack>>,
 }
   claim every rack in @racks { @panels.has((rack.site, rack.name)) }
@@ -214,7 +214,7 @@ fn outward(cable: Cable) -> Cable {
 }
 
 // Returns the problem with a line that names this port, or none if the port is there.
-pub fn Inventory.check(self, port: Port, line: Line) -> Problem? {
+fn Inventory.check(self, port: Port, line: Line) -> Problem? {
   claim (result is none) == @has(port)
   claim match result {
     none => rules.has_port(@racks, port)

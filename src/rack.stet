@@ -23,7 +23,7 @@ pub data Cable { kind: Kind, from: Port, to: Port, line: Line }
   where from.site == line.site or to.site == line.site
 
 // `panels` has the number of ports on each panel.
-pub data Rack { site: Name, name: Name, panels: Map<Text, PortNumber>, cables: List<Cable> }
+pub data Rack { site: Name, name: Name, panels: Map<Name, PortNumber>, cables: List<Cable> }
 
 // What's wrong with a line of a rack's file.
 pub type Mistake =

@@ -19,14 +19,16 @@ test "two cabled ports whose panels differ only in case each clash with the othe
 
 test "so do two whose racks or sites differ only in case" {
   (site, name) = each(("HQ", "r1"), ("hq", "R1"), ("Hq", "r1"))
-  twins = Twins([rack_at("HQ", "R1", "patch A.1 A.2"), rack_at(site, name, "patch A.1 A.3")], [])
-  expect twins.message_for("A.1") == "HQ.R1.A.1 would read the same as {site}.{name}.A.1"
-  expect twins.message_for("A.2") is none
+  twins = Twins([rack_at("HQ", "R1", "patch A.9 A.10"), rack.parse("panel A 9", site, name)], [])
+  expect twins.message_for("A.9") == "HQ.R1.A.9 would read the same as {site}.{name}.A.9"
+  expect twins.message_for("A.10") is none
 }
 
-test "a port doesn't clash with itself, or with one that has no cable" {
-  twins = Twins([rack_at("HQ", "R1", "patch A.1 a.2; patch a.2 A.1; trunk A.1 A.3")], [])
-  expect twins.message_for(each("A.1", "a.2", "A.3")) is none
+test "a port clashes with one that has no cable, but not with itself" {
+  twins = Twins([rack_at("HQ", "R1", "patch A.5 a.2; patch a.2 A.5; trunk A.5 A.4")], [])
+  expect twins.message_for("a.2") == "HQ.R1.a.2 would read the same as HQ.R1.A.2"
+  expect twins.message_for("A.4") == "HQ.R1.A.4 would read the same as HQ.R1.a.4"
+  expect twins.message_for("A.5") is none
 }
 
 test "a port doesn't clash with one that isn't there" {
@@ -36,9 +38,9 @@ test "a port doesn't clash with one that isn't there" {
 }
 
 test "a site that wasn't read could have any port" {
-  racks = [rack_at("HQ", "R1", "patch A.1 A.2")]
-  expect Twins(racks, ["LAB", "hq"]).message_for("A.1") == "site HQ would read the same as site hq"
-  expect Twins(racks, ["LAB", "lab"]).message_for("A.1") is none
+  racks = [rack_at("HQ", "R1", "patch A.5 A.6")]
+  expect Twins(racks, ["LAB", "hq"]).message_for("A.5") == "site HQ would read the same as site hq"
+  expect Twins(racks, ["LAB", "lab"]).message_for("A.5") is none
 }
 
 // The random campuses have few spellings of a panel. Here there are up to 16, of any sizes.

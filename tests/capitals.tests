@@ -75,17 +75,17 @@ test "a site is picked by its name as it's written" {
 }
 
 test "two runs that would share an identifier are both reported, and only in capitals" {
-  write_campus("panel CORE 48; patch CORE.10 CORE.11")
+  write_campus("panel B 4; panel b 4; patch B.1 B.2; patch FP.9 b.1")
   expect runs("Sci", 40) == Printed {
-    pairs: [run_pairs[0]],
+    pairs: run_pairs,
     problems: [
-      "the labels for Sci.mdf.CORE.10 and Sci.mdf.CORE.11 can't be in capitals: Sci.mdf.CORE.10 would read the same as Sci.mdf.core.10",
-      "the labels for Sci.mdf.core.2 and Sci.mdf.core.10 can't be in capitals: Sci.mdf.core.10 would read the same as Sci.mdf.CORE.10",
+      "the labels for Sci.mdf.B.1 and Sci.mdf.B.2 can't be in capitals: Sci.mdf.B.1 would read the same as Sci.mdf.b.1",
+      "the labels for Sci.mdf.FP.9 and Sci.mdf.b.1 can't be in capitals: Sci.mdf.b.1 would read the same as Sci.mdf.B.1",
     ],
-    unlabeled: ["Sci.mdf.CORE.10", "Sci.mdf.CORE.11", "Sci.mdf.core.2", "Sci.mdf.core.10"],
+    unlabeled: ["Sci.mdf.B.1", "Sci.mdf.B.2", "Sci.mdf.FP.9", "Sci.mdf.b.1"],
   }
 
-  expect patchlabels.plan_site("campus", "Sci", 40).runs.size == 3
+  expect patchlabels.plan_site("campus", "Sci", 40).runs.size == 4
 }
 
 test "a run's two ends can't share an identifier either" {
@@ -95,9 +95,10 @@ test "a run's two ends can't share an identifier either" {
 }
 
 test "names may differ only in case, so long as no label names a port that clashes" {
-  write_campus("panel fp 24; patch fp.1 fp.2; trunk fp.1 fp.3")
-  expect runs("Sci", 40)
-    == Printed { pairs: run_pairs + [("SCI.MDF.FP.2>SCI.MDF.FP.3", "SCI.MDF.FP.3>SCI.MDF.FP.2")] }
+  write_campus("panel fp 48; patch fp.1 fp.25; trunk fp.1 fp.26")
+  expect runs("Sci", 40) == Printed {
+    pairs: run_pairs + [("SCI.MDF.FP.25>SCI.MDF.FP.26", "SCI.MDF.FP.26>SCI.MDF.FP.25")],
+  }
 }
 
 test "two sites that read the same don't give one identifier to two ports" {
@@ -114,10 +115,10 @@ test "two sites that read the same don't give one identifier to two ports" {
 }
 
 test "they get their labels if both are read, and no ports clash" {
-  write("Sci/R1", "panel A 2; patch A.1 SCI.R1.A.2")
-  write("SCI/R1", "panel A 2; patch A.2 Sci.R1.A.1")
+  write("Sci/R1", "panel A 2; patch A.1 SCI.R1.B.2")
+  write("SCI/R1", "panel B 2; patch B.2 Sci.R1.A.1")
   expect runs(each("Sci", "SCI"), 40)
-    == Printed { pairs: [("SCI.R1.A.2>SCI.R1.A.1", "SCI.R1.A.1>SCI.R1.A.2")] }
+    == Printed { pairs: [("SCI.R1.B.2>SCI.R1.A.1", "SCI.R1.A.1>SCI.R1.B.2")] }
 }
 
 const plug_pairs: List<(Text, Text)> = [
@@ -164,10 +165,10 @@ test "a plug that clashes costs just its own cable, even if its twin's rack isn'
 }
 
 test "an end that clashes costs each cable of its run, since they all name it" {
-  write_campus("panel CORE 48; patch CORE.1 CORE.3")
+  write_campus("panel CORE 1; patch CORE.1 FP.3")
   plan = plugs("Sci", 24, 2)
   expect plan.pairs == [plug_pairs[2]] and plan.problems.size == 3
-  expect plan.unlabeled == long_run[..2] + ["Sci.mdf.CORE.1", "Sci.mdf.CORE.3"] + long_run[2..]
+  expect plan.unlabeled == long_run[..2] + ["Sci.mdf.CORE.1", "Sci.mdf.FP.3"] + long_run[2..]
 }
 
 test "a run label doesn't name a port that reads the same as one with no cable" {

@@ -204,7 +204,7 @@ test "an identifier means one port, whatever is picked and in either lettering" 
 
 test "the random campuses have labels that capitals change, and every kind of clash" {
   var changed = 0, clashes = List<Clash>()
-  for seed in 0..160 {
+  for seed in 0..240 {
     for site in write_campus("campus{seed}", seed).sites() {
       plan = patchlabels.plan_site_in_capitals("campus{seed}", site, 40)
       changed += plan.runs.count(run => run.first.id != run.first.own.id())

@@ -143,6 +143,26 @@ fn spellings(size: usize) -> Campus {
 }
 
 #[test]
+fn a_panel_of_four_billion_ports_takes_no_time_in_capitals() {
+    let campus = [
+        (
+            "X/R",
+            "panel A 9\npanel S 9\npatch S.1 A.1\ntrunk A.1 Z.B.1",
+        ),
+        ("X/Z", "panel B 9"),
+        ("X/z", "panel b 4000000000"),
+    ];
+
+    let (plan, time) = timed_plan(
+        "huge panel",
+        campus.map(|(rack, text)| (rack.into(), text.into())).into(),
+        |folder| stet::block_on(plan_plugs_in_capitals(folder, "X", 24, 2, None)).unwrap(),
+    );
+    assert_eq!((plan.pairs.len(), plan.problems.len()), (0, 1));
+    assert!(time < Duration::from_secs(1), "it took {time:?}");
+}
+
+#[test]
 fn time_keeps_in_step_with_the_ports_that_clash_in_capitals() {
     let count_problems = |folder: &str| {
         let runs = stet::block_on(plan_site_in_capitals(folder, "S1", 60)).unwrap();
