@@ -1,3 +1,4 @@
+import codec
 import file_details
 import system { FakeDisk }
 
@@ -70,6 +71,31 @@ test "a comment may be in another encoding" {
   write_headquarters()
   write("HQ/R3.rack", concat(["# caf", [0xe9]]))
   expect texts("HQ") == headquarters_labels
+}
+
+fn write_cable_with(comment: [u8]) {
+  write("HQ/R.rack", concat(["panel A 24\npatch A.1 A.2 ", comment, "\n"]))
+}
+
+// `# корпус В… уточнить` in Windows-1251, and `# สาย… ใหม่` in Windows-874. Each has the bytes C2
+// 85, which are a line break in UTF-8.
+const in_russian = "2320eaeef0eff3f120c28520f3f2eef7ede8f2fc"
+const in_thai = "2320cad2c28520e3cbc1e8"
+
+test "a harmless comment may have an unusual line break, or seem to" {
+  hex = each(in_russian, in_thai, codec.hex("# see\u{2028}the plan"))
+  write_cable_with(codec.from_hex(hex) else panic("it's hexadecimal"))
+  expect texts("HQ") == ["HQ.R.A.1>HQ.R.A.2", "HQ.R.A.2>HQ.R.A.1"]
+  expect plan_site("campus", "HQ", 40).problems.is_empty()
+}
+
+test "one that could hide a cable is refused, whatever its encoding" {
+  var comment = copy "# ".bytes
+  if each(false, true) { comment.push(0xe9) }
+  comment.extend("see{each("\u{2028}", "\u{85}", "\u{c}")}{each("patch", "PATCH")} A.3 A.4")
+  write_cable_with(comment)
+  expect refusal("HQ")
+    == "HQ/R.rack:2: this comment has an unusual line break, which could hide the next line: retype it"
 }
 
 test "a bad line stops the whole plan" {
