@@ -1,3 +1,4 @@
+import random
 import unicode
 
 fn listed(rack: Rack) -> List<Text> {
@@ -55,6 +56,72 @@ test "a comment may have any character, but never hides what looks like another 
     }
 
     expect (code, rack.cables.size) == (code, if starts_new_line(c) { 2 } else { 1 })
+  }
+}
+
+const breaks: List<Text> = ["\u{b}", "\u{c}", "\u{85}", "\u{2028}", "\u{2029}"]
+const lines: List<Text> = ["panel B 2", "patch A.3 A.4", "trunk A.3 A.4"]
+const scraps: List<Text> = [" ", "#", "see", "pan", "el", "pat ch", "TRUN", "dis", "\u{43a}"]
+
+// These could make a line break by chance, or swallow a part of one.
+const loose_bytes: List<u8> = [0x80, 0x85, 0xa8, 0xc2, 0xe2, 0xf0]
+
+// Makes a comment of line breaks, lines in any case of letters, scraps and any other bytes.
+fn random_comment(edit rng: random.Rng) -> List<u8> {
+  var comment = copy "#".bytes
+  for _ in 0..rng.below(8) {
+    match rng.below(8) {
+      0 | 1 => comment.extend(breaks[rng.below(breaks.size)])
+      2 => {
+        for c in lines[rng.below(lines.size)].bytes {
+          comment.push(if rng.below(8) == 0 { c.upper_ascii() } else { c })
+        }
+      }
+      3 | 4 => comment.extend(scraps[rng.below(scraps.size)])
+      5 => comment.push(loose_bytes[rng.below(loose_bytes.size)])
+      else => comment.push(u8(rng.below(256)))
+    }
+  }
+
+  comment.filter(c => c is not '\n' | '\r')
+}
+
+// Goes by the file's bytes, whatever their encoding.
+fn has_keyword_after_break(comment: [u8]) -> Bool {
+  var is_past_break = false
+  for at in 0..comment.size {
+    if breaks.any(mark => comment[..at].ends_with(mark)) { is_past_break = true }
+    word = comment[at..].first_items(5)
+    if is_past_break and lines.any(line => word.equals_no_case_ascii(line[..5])) { return true }
+  }
+
+  false
+}
+
+test "a comment is refused exactly if a keyword comes after a line break in it" (seed: Int) {
+  var rng = random.new(seed)
+  for _ in 0..20 {
+    comment = random_comment(edit rng)
+    expected: Mistake? = if has_keyword_after_break(comment) { :break_in_comment } else { none }
+    expect (comment, mistake_in("patch A.1 A.2 {comment.utf8_lossy()}")) == (comment, expected)
+  }
+}
+
+test "an editor that shows those breaks shows no panel or cable that's passed over" (seed: Int) {
+  var rng = random.new(seed)
+  for _ in 0..20 {
+    comment = random_comment(edit rng).utf8_lossy()
+    if mistake_in(comment) is not none { continue }
+
+    var shown = ""
+    for c in comment.chars {
+      shown.push_char(if starts_new_line(c) { '\n' } else { c })
+    }
+
+    for line in shown.lines() {
+      rack = parse(line.cut('#').0, "HQ", "R1") catch _ { continue }
+      expect rack.panels.is_empty() and rack.cables.is_empty()
+    }
   }
 }
 
