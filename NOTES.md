@@ -18,13 +18,13 @@ Only the picked site, and the sites that its cabling leads to, are read. So rule
 9. A label in capitals differs from the ordinary label for that port only in the case of its letters. Everything but a label's text and identifier keeps each name as it's written, and is picked and ordered by that.
 10. In capitals, no label names a port that reads the same as another port of a rack that was read, with a cable or without, or whose site reads the same as one that wasn't read. Both labels of the pair are withheld, and a problem says why.
 11. No plan is given while a site that it reads has an empty rack file, or a stray that isn't a backup.
+12. No unusual line break in a comment hides a panel or a cable unreported.
 
 ## Other rules
 - A site's folder has to have a name. Other folders, such as `.git` or `old copies`, aren't sites.
 - A stray is a backup only if its NAME is the rack's exactly, so `z.rack.bak` isn't one of `Z.rack`. A folder named `Z.rack` isn't a rack's file. `Z.rack.rack` is a stray, and not a misnamed file.
 - Anything that isn't hidden and can't be looked up stops the plan, since it may be a subfolder.
 - A rack's file may have CR LF or CR line ends, a UTF-8 byte order mark, and comments in any encoding.
-- A comment that goes on past another of Unicode's line breaks (U+000B, U+000C, U+0085, U+2028 or U+2029) stops the plan, since it could hide a cable.
 - In an empty file, white space includes Unicode's, and its zero-width spaces. A UTF-16 byte order mark is refused as a bad line instead.
 - A port's number may have leading zeros, which aren't printed.
 - A site's folder may be a symbolic link within the campus's folder, and a rack's file may be one within its site's. One that leads further, or to nothing, can't be read.

@@ -99,6 +99,11 @@ A stray's contents never count, so **one beside a rack's real file is ignored ev
 
 A file with a comment isn't empty, so a new rack can have a placeholder. **A file that's cut short but isn't empty may go unnoticed,** and give wrong labels.
 
+### Line breaks in comments
+Some editors start a new line at U+000B, U+000C, U+0085, U+2028 or U+2029, so one of those in a comment could hide a line. It stops the plan, with a `BadLine`, only if `panel`, `patch` or `trunk`, in any case of letters, comes somewhere after it in that comment.
+
+A file doesn't say what its encoding is, so these breaks are looked for as their bytes in UTF-8, which ordinary text in another encoding can have too. So **a harmless comment can still be refused,** as `# корпус В… patch later` is in Windows-1251. Reword it, or save the file as UTF-8.
+
 ## Run labels
 `plan_site` gives one pair for each run, for its outer ends. A label reads `OWN>FAR`, as in `HQ.R1.SW.1>HQ.R2.SRV.1`. Its identifier is the first half, which is its own port's full address.
 
@@ -212,11 +217,14 @@ These are compared with a plain model on random campuses:
 - That no two sites' or racks' plans give one port different labels of the same kind.
 - That a plan in capitals is made from the very plan that the ordinary call returns, keeps its order, and has no label for a pair that it reports.
 - That an identifier means one port across all of a campus's plans, with capitals or without.
+
+These are tried on random files:
 - That strays are found at any depth, that the failure names one, and that backups and the other files that are passed over don't stop a plan or change it.
 - That a file is called empty only if it is.
+- Which comments are refused, and that a line break in one that's accepted hides no panel or cable.
 
 These have examples:
 - Finding the folders and files on a disk, including links and failed reads, and the list that `sites` returns.
-- Which picked racks, misnamed files and lines are refused, including comments that could hide a line, and the wording of messages.
+- Which picked racks, misnamed files and lines are refused, and the wording of messages.
 - That the time keeps in step with the size of the files, in ten shapes of campus, and in capitals when every port clashes or a panel has billions.
 - The Rust caller. Its largest test has 1,000 racks and 96,000 runs of two patch cables, and either call takes 3 to 6 seconds and 1 GB. Measured by hand, capitals add about a second.

@@ -34,7 +34,8 @@ pub type Mistake =
   | bad_address(Text)
   // Neither end of the cable is at the file's own site, so no plan would ever see it.
   | outside_site
-  // A comment goes on past a character that some editors show as a new line.
+  // A comment has `panel`, `patch` or `trunk` after a character that some editors show as a new
+  // line.
   | break_in_comment
 
 Mistake is Shown {
@@ -117,8 +118,15 @@ fn Rack.add_line(edit self, content: Str, line: Line) fails Mistake {
 // there's no telling whether what follows one in a comment was meant to count.
 const unusual_breaks: List<Text> = ["\u{b}", "\u{c}", "\u{85}", "\u{2028}", "\u{2029}"]
 
+const keywords: List<Text> = ["panel", "patch", "trunk"]
+
+// A break by itself is no reason to refuse a comment, since ordinary words in another encoding can
+// have the same bytes.
 fn may_hide_line(comment: Str) -> Bool {
-  unusual_breaks.any(mark => comment.cut_text(mark).1 is some(rest) and not rest.is_blank())
+  unusual_breaks.any(mark => {
+    rest = comment.cut_text(mark).1 else return false
+    keywords.any(word => rest.lower_ascii().contains(word))
+  })
 }
 
 fn Rack.add_panel(edit self, name: Str, count: Str) fails Mistake {
