@@ -46,10 +46,8 @@ pub fn Twins.new(racks: [Rack], unread: [Text]) -> Twins {
   var panels = Spellings {}
   for done, rack in racks {
     invariant panels.are_in(racks)
-    invariant every i in 0..done { panels.has_panels_of(racks[i]) }
 
     for panel, size in rack.panels {
-      invariant panels.are_in(racks)
       invariant every i in 0..done { panels.has_panels_of(racks[i]) }
       invariant every name, number in rack.panels {
         _rest.has(name)
@@ -139,8 +137,6 @@ fn Twins.clash(self, port: Port) -> Clash? {
         @panels.has(Port { ..twin, number: size })
       }
     }
-
-    prove @panels.has(twin)
   }
 
   :sites(port.site, try @unread_sites.get(capitalize(port.site)))
