@@ -102,7 +102,7 @@ A file with a comment isn't empty, so a new rack can have a placeholder. **A fil
 ### Line breaks in comments
 Some editors start a new line at U+000B, U+000C, U+0085, U+2028 or U+2029, so one of those in a comment could hide a line. It stops the plan, with a `BadLine`, only if `panel`, `patch` or `trunk`, in any case of letters, comes somewhere after it in that comment.
 
-A file doesn't say what its encoding is, so these breaks are looked for as their bytes in UTF-8, which ordinary text in another encoding can have too. So **a harmless comment can still be refused,** as `# корпус В… patch later` is in Windows-1251. Reword it, or save the file as UTF-8.
+A file doesn't say what its encoding is, so these breaks are looked for as their bytes in UTF-8, which ordinary text in another encoding can have too. So **a harmless comment can still be refused,** as `# корпус В… patch later` is in Windows-1251. Reword it, or save the file as UTF-8. A lone byte 85, which is an ellipsis in Windows's encodings, isn't taken for a break.
 
 ## Run labels
 `plan_site` gives one pair for each run, for its outer ends. A label reads `OWN>FAR`, as in `HQ.R1.SW.1>HQ.R2.SRV.1`. Its identifier is the first half, which is its own port's full address.
