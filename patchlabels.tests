@@ -1,14 +1,13 @@
 import codec
 import file_details
 import system { FakeDisk }
+import ./tests/helpers/files { write_file }
 
 with Fs, Disk, FileInfo, FileControl = FakeDisk.new()
 
-fn write(file: Str, contents: [u8]) { Fs.write_file("campus/{file}", contents) }
-
 fn write_headquarters() {
-  write("HQ/R1.rack", "panel SW 48\npanel A 24\npatch SW.1 A.1\ntrunk A.1 R2.A.1  # riser\n")
-  write("HQ/R2.rack", "panel A 24\npanel SRV 4\npatch A.1 SRV.2\n")
+  write_file("HQ/R1.rack", "panel SW 48\npanel A 24\npatch SW.1 A.1\ntrunk A.1 R2.A.1  # riser\n")
+  write_file("HQ/R2.rack", "panel A 24\npanel SRV 4\npatch A.1 SRV.2\n")
 }
 
 fn texts(site: Str) -> List<Text> {
@@ -25,21 +24,21 @@ const headquarters_labels: List<Text> = ["HQ.R1.SW.1>HQ.R2.SRV.2", "HQ.R2.SRV.2>
 
 test "a site's plan comes from its own rack files" {
   write_headquarters()
-  write("LAB/R1.rack", "this isn't read")
+  write_file("LAB/R1.rack", "this isn't read")
   expect texts("HQ") == headquarters_labels
 }
 
 test "the sites are the folders that have names" {
   for file in ["LAB/R1.rack", "HQ/R1.rack", ".git/config", "old copies/R1.rack", "LICENSE"] {
-    write(file, "")
+    write_file(file, "")
   }
 
   expect sites("campus") == ["HQ", "LAB"]
 }
 
 test "a link to a file isn't a site" {
-  write("HQ/R1.rack", "panel A 3\npatch A.1 A.2\npatch A.3 README.R1.A.1")
-  write("README.md", "")
+  write_file("HQ/R1.rack", "panel A 3\npatch A.1 A.2\npatch A.3 README.R1.A.1")
+  write_file("README.md", "")
   file_details.make_symlink("README.md", "campus/README")
   expect sites("campus") == ["HQ"]
   expect texts("HQ") == ["HQ.R1.A.1>HQ.R1.A.2", "HQ.R1.A.2>HQ.R1.A.1"]
@@ -55,7 +54,7 @@ test "a site has to be named exactly, even on a disk that ignores case" {
 test "files that aren't racks are passed over" {
   write_headquarters()
   for file in ["notes.txt", "R1.rack~", "._R1.rack", "old/R1.rack", "R3.rack/photo.jpg"] {
-    write("HQ/{file}", "junk")
+    write_file("HQ/{file}", "junk")
   }
 
   expect texts("HQ") == headquarters_labels
@@ -63,18 +62,18 @@ test "files that aren't racks are passed over" {
 
 test "a rack's file with a bad name is refused" {
   file = each("R 3.rack", "R.3.rack", "R3.RACK")
-  write("HQ/{file}", "")
+  write_file("HQ/{file}", "")
   expect plan_site("campus", "HQ", 40) fails :bad_file_name("HQ", _)
 }
 
 test "a comment may be in another encoding" {
   write_headquarters()
-  write("HQ/R3.rack", concat(["# caf", [0xe9]]))
+  write_file("HQ/R3.rack", concat(["# caf", [0xe9]]))
   expect texts("HQ") == headquarters_labels
 }
 
 fn write_cable_with(comment: [u8]) {
-  write("HQ/R.rack", concat(["panel A 24\npatch A.1 A.2 ", comment, "\n"]))
+  write_file("HQ/R.rack", concat(["panel A 24\npatch A.1 A.2 ", comment, "\n"]))
 }
 
 // `# корпус В… уточнить` in Windows-1251, and `# สาย… ใหม่` in Windows-874. Each has the bytes C2
@@ -100,7 +99,7 @@ test "one that could hide a cable is refused, whatever its encoding" {
 
 test "a bad line stops the whole plan" {
   write_headquarters()
-  write("HQ/R3.rack", "panel A 24\npatch A.1 R1.SW.l\n")
+  write_file("HQ/R3.rack", "panel A 24\npatch A.1 R1.SW.l\n")
   expect refusal("HQ")
     == "HQ/R3.rack:2: `R1.SW.l` isn't a port's address, such as A.7, R2.A.7 or HQ.R2.A.7"
 }
@@ -117,9 +116,9 @@ test "a campus's folder has to be there" {
 
 // A run from EAST to WEST, by way of CORE, which also has a trunk to ANNEX.
 fn write_linked_sites() {
-  write("EAST/R1.rack", "panel A 2\npatch A.1 A.2\ntrunk A.2 CORE.R1.A.1")
-  write("WEST/R1.rack", "panel A 2\npatch A.1 A.2\ntrunk A.2 CORE.R1.A.2")
-  write(
+  write_file("EAST/R1.rack", "panel A 2\npatch A.1 A.2\ntrunk A.2 CORE.R1.A.1")
+  write_file("WEST/R1.rack", "panel A 2\npatch A.1 A.2\ntrunk A.2 CORE.R1.A.2")
+  write_file(
     "CORE/R1.rack",
     """
       panel A 3
@@ -139,7 +138,7 @@ test "a run is followed through other sites, and has the same labels at each" {
 
 test "another site is read only if a run leads there" {
   write_linked_sites()
-  write("ANNEX/R1.rack", "junk")
+  write_file("ANNEX/R1.rack", "junk")
   expect refusal("EAST") is none
   expect plan_site("campus", "CORE", 40) fails :bad_line(_)
 }
@@ -152,7 +151,7 @@ test "a cable to a site that isn't there is reported" {
 
 test "a port that's patched twice at another site costs the run its labels" {
   write_linked_sites()
-  write("WEST/R2.rack", "panel A 1\npatch A.1 R1.A.2")
+  write_file("WEST/R2.rack", "panel A 1\npatch A.1 R1.A.2")
   plan = plan_site("campus", "EAST", 40)
   expect plan.runs.is_empty()
   expect plan.problems is [:patched_twice(port, _, _)] and port.id() == "WEST.R1.A.2"
@@ -161,7 +160,7 @@ test "a port that's patched twice at another site costs the run its labels" {
 // The owner chose this limit, so that one bad file can't stop every site's plan.
 test "a plan doesn't know of a cable that only a site which it doesn't read lists" {
   write_linked_sites()
-  write("ANNEX/R1.rack", "panel A 2\ntrunk A.1 CORE.R1.A.3\npatch A.2 EAST.R1.A.1")
+  write_file("ANNEX/R1.rack", "panel A 2\ntrunk A.1 CORE.R1.A.3\npatch A.2 EAST.R1.A.1")
   expect texts("EAST") == ["EAST.R1.A.1>WEST.R1.A.1", "WEST.R1.A.1>EAST.R1.A.1"]
 
   // A spare trunk leads from CORE to ANNEX, so CORE's plan does.
@@ -204,7 +203,7 @@ test "a message doesn't pass a file's control characters on to a terminal" {
     ("locked\u{1b}[2J/notes.txt", ""),
   )
 
-  write("HQ/{file}", text)
+  write_file("HQ/{file}", text)
   Fs.denied.push("campus/HQ/locked\u{1b}[2J")
   expect refusal("HQ") is some(message) and message.contains("[2J") and not message.has('\u{1b}')
 }

@@ -1,12 +1,12 @@
-import ./rack
+import /tests/helpers/racks { rack_at }
 
 fn short(ports: [Port]) -> Text { ports.map(port => "{port.panel}.{port.number}").join(" ") }
 
-fn circuits_of(text: Str) -> List<Circuit> { trace(rack.parse(text, "HQ", "R1").cables, "HQ") }
+fn circuits_of(lines: Str) -> List<Circuit> { trace(rack_at("HQ", "R1", lines).cables, "HQ") }
 
 // Describes the circuits of a rack whose lines are separated by semicolons.
 fn shapes(lines: Str) -> Text {
-  described = circuits_of(lines.replace(";", "\n")).map(circuit => match circuit.shape {
+  described = circuits_of(lines).map(circuit => match circuit.shape {
     :straight(path) => short(path)
     :looped => "loop {short(circuit.ports)}"
     :forked(forks) => "fork {short(forks.map(fork => fork.port))}"
@@ -48,12 +48,12 @@ test "two cables on one side of a port are a fork" {
 }
 
 test "a fork names the lines that disagree, and a circuit keeps all of its own" {
-  circuits = circuits_of("patch A.1 B.1\ntrunk A.1 D.1\npatch E.1 E.2\npatch C.1 A.1")
+  circuits = circuits_of("patch A.1 B.1; trunk A.1 D.1; patch E.1 E.2; patch C.1 A.1")
   expect circuits[0].shape is :forked([fork]) and fork.lines.map(line => line.number) == [1, 4]
   expect circuits[0].cables.map(cable => cable.line.number) == [1, 2, 4]
 }
 
 test "a circuit with no port at the site is left out" {
-  cables = rack.parse("patch A.1 A.2\npatch A.3 LAB.R1.B.1", "HQ", "R1").cables
+  cables = rack_at("HQ", "R1", "patch A.1 A.2; patch A.3 LAB.R1.B.1").cables
   expect trace(cables, "LAB").map(circuit => short(circuit.ports)) == ["A.3 B.1"]
 }

@@ -1,13 +1,10 @@
-import ./port { Name }
-import ./rack
+import /tests/helpers/racks { rack_at }
 
-// Makes a rack that has panels A and B, on lines 1 and 2, and then these lines.
-fn rack_at(site: Name, name: Name, lines: Str = "") -> Rack {
-  rack.parse("panel A 24\npanel B 24\n{lines.replace(";", "\n")}", site, name)
-}
+// These are lines 1 and 2 of each rack's file.
+const panels = "panel A 24; panel B 24"
 
 fn plan_for(lines: Str, width: Width = 40) -> Plan {
-  Plan([rack_at("HQ", "R1", lines), rack_at("HQ", "R2")], "HQ", width)
+  Plan([rack_at("HQ", "R1", "{panels}; {lines}"), rack_at("HQ", "R2", panels)], "HQ", width)
 }
 
 fn Plan.texts(self) -> List<Text> { @runs.flat_map(run => [run.first.text, run.last.text]) }
@@ -16,8 +13,8 @@ fn Plan.messages(self) -> List<Text> { @problems.map(problem => "{problem}") }
 
 test "a run through another room gets a label at each end" {
   racks = [
-    rack_at("HQ", "R1", "patch A.1 B.7; trunk B.7 R2.B.7"),
-    rack_at("HQ", "R2", "patch B.7 A.12"),
+    rack_at("HQ", "R1", "{panels}; patch A.1 B.7; trunk B.7 R2.B.7"),
+    rack_at("HQ", "R2", "{panels}; patch B.7 A.12"),
   ]
 
   plan = Plan(racks, "HQ", 40)
@@ -85,13 +82,13 @@ test "one problem doesn't hide another" {
 }
 
 test "both sites have to list a cable between them" {
-  here = rack_at("HQ", "R1", "patch A.1 B.1; trunk LAB.R1.B.1 B.1")
-  confirmed = Plan([here, rack_at("LAB", "R1", "trunk B.1 HQ.R1.B.1")], "HQ", 40)
+  here = rack_at("HQ", "R1", "{panels}; patch A.1 B.1; trunk LAB.R1.B.1 B.1")
+  confirmed = Plan([here, rack_at("LAB", "R1", "{panels}; trunk B.1 HQ.R1.B.1")], "HQ", 40)
   expect confirmed.texts() == ["HQ.R1.A.1>LAB.R1.B.1", "LAB.R1.B.1>HQ.R1.A.1"]
 
   // Listing it twice at one site doesn't confirm it.
-  again = rack_at("HQ", "R2", "trunk R1.B.1 LAB.R1.B.1")
-  plan = Plan([here, again, rack_at("LAB", "R1")], "HQ", 40)
+  again = rack_at("HQ", "R2", "{panels}; trunk R1.B.1 LAB.R1.B.1")
+  plan = Plan([here, again, rack_at("LAB", "R1", panels)], "HQ", 40)
   expect plan.runs.is_empty()
   expect plan.messages() == [
     "HQ/R1.rack:4: site LAB doesn't list this cable to LAB.R1.B.1",

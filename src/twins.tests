@@ -1,31 +1,29 @@
 import random
-import ./port { Name }
-import ./rack
+import /tests/helpers/racks { rack_at }
 
-// Makes a rack that has panels A and a, and then these lines.
-fn rack_at(site: Name, name: Name, lines: Str) -> Rack {
-  rack.parse("panel A 24\npanel a 4\n{lines.replace(";", "\n")}", site, name)
-}
+const panels = "panel A 24; panel a 4"
 
 fn Twins.message_for(self, address: Str) -> Text? {
   @clash(port.parse(address, "HQ", "R1") else panic("it's a valid address")).map(it => "{it}")
 }
 
 test "two cabled ports whose panels differ only in case each clash with the other" {
-  twins = Twins([rack_at("HQ", "R1", "patch A.1 A.2; {each("patch", "trunk")} a.3 a.1")], [])
+  twins =
+    Twins([rack_at("HQ", "R1", "{panels}; patch A.1 A.2; {each("patch", "trunk")} a.3 a.1")], [])
   expect twins.message_for("A.1") == "HQ.R1.A.1 would read the same as HQ.R1.a.1"
   expect twins.message_for("a.1") == "HQ.R1.a.1 would read the same as HQ.R1.A.1"
 }
 
 test "so do two whose racks or sites differ only in case" {
   (site, name) = each(("HQ", "r1"), ("hq", "R1"), ("Hq", "r1"))
-  twins = Twins([rack_at("HQ", "R1", "patch A.9 A.10"), rack.parse("panel A 9", site, name)], [])
+  twins =
+    Twins([rack_at("HQ", "R1", "{panels}; patch A.9 A.10"), rack_at(site, name, "panel A 9")], [])
   expect twins.message_for("A.9") == "HQ.R1.A.9 would read the same as {site}.{name}.A.9"
   expect twins.message_for("A.10") is none
 }
 
 test "a port clashes with one that has no cable, but not with itself" {
-  twins = Twins([rack_at("HQ", "R1", "patch A.5 a.2; patch a.2 A.5; trunk A.5 A.4")], [])
+  twins = Twins([rack_at("HQ", "R1", "{panels}; patch A.5 a.2; patch a.2 A.5; trunk A.5 A.4")], [])
   expect twins.message_for("a.2") == "HQ.R1.a.2 would read the same as HQ.R1.A.2"
   expect twins.message_for("A.4") == "HQ.R1.A.4 would read the same as HQ.R1.a.4"
   expect twins.message_for("A.5") is none
@@ -33,12 +31,13 @@ test "a port clashes with one that has no cable, but not with itself" {
 
 test "a port doesn't clash with one that isn't there" {
   typo = each("a.9", "r1.A.9", "hq.R1.A.9")
-  twins = Twins([rack_at("HQ", "R1", "patch A.1 {typo}; patch A.9 A.10; patch {typo} A.2")], [])
+  twins =
+    Twins([rack_at("HQ", "R1", "{panels}; patch A.1 {typo}; patch A.9 A.10; patch {typo} A.2")], [])
   expect twins.message_for("A.9") is none
 }
 
 test "a site that wasn't read could have any port" {
-  racks = [rack_at("HQ", "R1", "patch A.5 A.6")]
+  racks = [rack_at("HQ", "R1", "{panels}; patch A.5 A.6")]
   expect Twins(racks, ["LAB", "hq"]).message_for("A.5") == "site HQ would read the same as site hq"
   expect Twins(racks, ["LAB", "lab"]).message_for("A.5") is none
 }
@@ -56,7 +55,7 @@ test "a port clashes exactly if another reads the same, whatever the panels' siz
     }
 
     rng.shuffle(edit lines)
-    racks.push(rack.parse(lines.join("\n"), site, name))
+    racks.push(rack_at(site, name, lines.join(";")))
   }
 
   rng.shuffle(edit racks)

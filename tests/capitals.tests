@@ -2,16 +2,17 @@
 
 import system { FakeDisk }
 import ../patchlabels
-import ./plugs { Printed, write }
+import ./helpers/files { write_rack }
+import ./plugs { Printed }
 
 with Fs, Disk, FileInfo, FileControl = FakeDisk.new()
 
 fn write_campus(more_in_mdf: Str = "") {
-  write(
+  write_rack(
     "Sci/mdf",
     "panel core 48; panel FP 24; patch core.1 FP.1; trunk FP.1 idf-2a.pp_1.1; patch core.2 core.10; {more_in_mdf}",
   )
-  write("Sci/idf-2a", "panel pp_1 24; panel Sw1 48; patch pp_1.1 Sw1.48")
+  write_rack("Sci/idf-2a", "panel pp_1 24; panel Sw1 48; patch pp_1.1 Sw1.48")
 }
 
 fn runs(site: Str, width: Int) -> Printed {
@@ -89,7 +90,7 @@ test "two runs that would share an identifier are both reported, and only in cap
 }
 
 test "a run's two ends can't share an identifier either" {
-  write("HQ/R1", "panel A 1; panel a 1; patch A.1 a.1")
+  write_rack("HQ/R1", "panel A 1; panel a 1; patch A.1 a.1")
   plan = runs("HQ", 40)
   expect plan.pairs.is_empty() and plan.unlabeled == ["HQ.R1.A.1", "HQ.R1.a.1"]
 }
@@ -102,7 +103,7 @@ test "names may differ only in case, so long as no label names a port that clash
 }
 
 test "two sites that read the same don't give one identifier to two ports" {
-  for site in ["Sci", "SCI", "Art"] { write("{site}/R1", "panel A 2; patch A.1 A.2") }
+  for site in ["Sci", "SCI", "Art"] { write_rack("{site}/R1", "panel A 2; patch A.1 A.2") }
   (site, twin) = each(("Sci", "SCI"), ("SCI", "Sci"))
   expect runs(site, 40) == Printed {
     problems: [
@@ -115,8 +116,8 @@ test "two sites that read the same don't give one identifier to two ports" {
 }
 
 test "they get their labels if both are read, and no ports clash" {
-  write("Sci/R1", "panel A 2; patch A.1 SCI.R1.B.2")
-  write("SCI/R1", "panel B 2; patch B.2 Sci.R1.A.1")
+  write_rack("Sci/R1", "panel A 2; patch A.1 SCI.R1.B.2")
+  write_rack("SCI/R1", "panel B 2; patch B.2 Sci.R1.A.1")
   expect runs(each("Sci", "SCI"), 40)
     == Printed { pairs: [("SCI.R1.B.2>SCI.R1.A.1", "SCI.R1.A.1>SCI.R1.B.2")] }
 }
@@ -152,7 +153,7 @@ test "a rack is picked by its name as it's written, and lines break where they d
 
 test "a plug that clashes costs just its own cable, even if its twin's rack isn't picked" {
   write_campus()
-  write("Sci/MDF", "panel fp 2; patch fp.1 fp.2")
+  write_rack("Sci/MDF", "panel fp 2; patch fp.1 fp.2")
   expect plugs("Sci", 24, 2, rack: "mdf") == Printed {
     pairs: [plug_pairs[2]],
     problems: [
@@ -172,7 +173,7 @@ test "an end that clashes costs each cable of its run, since they all name it" {
 }
 
 test "a run label doesn't name a port that reads the same as one with no cable" {
-  write("X/R", "panel a 9; panel A 9; panel S 9; patch a.2 S.3")
+  write_rack("X/R", "panel a 9; panel A 9; panel S 9; patch a.2 S.3")
   expect runs("X", 40) == Printed {
     problems: [
       "the labels for X.R.S.3 and X.R.a.2 can't be in capitals: X.R.a.2 would read the same as X.R.A.2",
@@ -182,7 +183,7 @@ test "a run label doesn't name a port that reads the same as one with no cable" 
 }
 
 test "it may name one whose number the other panel doesn't reach" {
-  write("X/R", "panel a 24; panel A 9; panel S 9; patch a.2 S.3; patch a.12 S.4")
+  write_rack("X/R", "panel a 24; panel A 9; panel S 9; patch a.2 S.3; patch a.12 S.4")
   expect runs("X", 40) == Printed {
     pairs: [("X.R.S.4>X.R.A.12", "X.R.A.12>X.R.S.4")],
     problems: [
@@ -195,9 +196,9 @@ test "it may name one whose number the other panel doesn't reach" {
 }
 
 test "a port with no cable costs plug labels too, however many ports its panel has" {
-  write("X/R", "panel A 9; panel S 9; patch S.1 A.1; trunk A.1 Z.B.1")
-  write("X/Z", "panel B 9")
-  write("X/z", "panel b {each(4_000_000_000, Int.max_value())}")
+  write_rack("X/R", "panel A 9; panel S 9; patch S.1 A.1; trunk A.1 Z.B.1")
+  write_rack("X/Z", "panel B 9")
+  write_rack("X/z", "panel b {each(4_000_000_000, Int.max_value())}")
   expect plugs("X", 24, 2) == Printed {
     problems: [
       "the labels for X.R.A.1 and X.R.S.1 can't be in capitals: X.Z.B.1 would read the same as X.z.b.1",

@@ -5,6 +5,7 @@ import file_details
 import io
 import system { FakeDisk }
 import ../patchlabels
+import ./helpers/files { write_file }
 
 with Fs, Disk, FileInfo, FileControl = FakeDisk.new()
 
@@ -30,7 +31,7 @@ fn make(thing: Thing, folder: Path, name: Str, links: Int) {
 
 // Says what becomes of a run from HQ to the port.
 fn fate_of_run_to(port: Str) -> Text {
-  Fs.write_file("campus/HQ/R1.rack", "panel A 1\npatch A.1 {port}")
+  write_file("HQ/R1.rack", "panel A 1\npatch A.1 {port}")
   plan = patchlabels.plan_site("campus", "HQ", 40) catch :unreadable(_, _) { return "no plan" }
   match plan.problems {
     [] if plan.runs.size == 1 => "labeled"

@@ -5,15 +5,14 @@ import file_details
 import io
 import system { FakeDisk }
 import ../patchlabels
+import ./helpers/files { write_file }
 
 with Fs, Disk, FileInfo, FileControl = FakeDisk.new()
 
-fn write(file: Str, contents: [u8]) { Fs.write_file("campus/{file}", contents) }
-
 // Only Z's file, which is saved under the name given, says that R's run goes on to Z.
 fn write_campus(z_file: Str = "Z.rack", more_in_r: Str = "") {
-  write("HQ/R.rack", "panel A 24\npatch A.1 A.2\n{more_in_r}")
-  write("HQ/{z_file}", "panel B 24\ntrunk B.1 R.A.2\n")
+  write_file("HQ/R.rack", "panel A 24\npatch A.1 A.2\n{more_in_r}")
+  write_file("HQ/{z_file}", "panel B 24\ntrunk B.1 R.A.2\n")
 }
 
 const right_labels: List<Text> = ["HQ.R.A.1>HQ.Z.B.1", "HQ.Z.B.1>HQ.R.A.1"]
@@ -81,9 +80,9 @@ test "so does a subfolder that can't be listed, unless it's hidden" {
 
 test "backups, hidden files, other files and links to folders are passed over" {
   write_campus()
-  for file in ["Z.rack.bak", "old/Z.rack"] { write("HQ/{file}", "nonsense\n") }
+  for file in ["Z.rack.bak", "old/Z.rack"] { write_file("HQ/{file}", "nonsense\n") }
   for file in [".retired/R9.rack", "R9.rack~", "notes.txt", "photos/front.jpg"] {
-    write("HQ/{file}", "")
+    write_file("HQ/{file}", "")
   }
 
   file_details.make_symlink("..", "campus/HQ/photos/up")
@@ -96,26 +95,26 @@ pub fn empty_message(site: Str, file: Str) -> Text {
 
 test "an empty rack file stops the plan" {
   write_campus()
-  write("HQ/Z.rack", each("", "\u{feff} \r\n\r\n"))
+  write_file("HQ/Z.rack", each("", "\u{feff} \r\n\r\n"))
   expect_refusal(empty_message("HQ", "Z.rack"))
 }
 
 test "one with only a comment is a placeholder" {
   write_campus()
-  write("HQ/Z.rack", "# nothing here yet")
+  write_file("HQ/Z.rack", "# nothing here yet")
   expect labels() == ["HQ.R.A.1>HQ.R.A.2", "HQ.R.A.2>HQ.R.A.1"]
 }
 
 // Puts an empty file at LAB, which HQ's cables lead to only once `link_lab` is called.
 fn write_lab(file: Str) {
   write_campus()
-  write("LAB/Q.rack", "panel A 24")
-  write("LAB/{file}", "")
+  write_file("LAB/Q.rack", "panel A 24")
+  write_file("LAB/{file}", "")
 }
 
 fn link_lab() {
   write_campus(more_in_r: "patch A.5 LAB.Q.A.1")
-  write("LAB/Q.rack", "panel A 24\npatch A.1 HQ.R.A.5")
+  write_file("LAB/Q.rack", "panel A 24\npatch A.1 HQ.R.A.5")
 }
 
 test "a stray at another site stops the plan only if that site is read" {
@@ -164,9 +163,9 @@ const blanks: List<Text> = [
 test "a rack's file is called empty exactly if it's all white space" (picks: List<u8>) {
   write_campus()
   blank = picks.map(pick => blanks[Int(pick) % blanks.size]).join("")
-  write("HQ/Z.rack", blank)
+  write_file("HQ/Z.rack", blank)
   expect_refusal(empty_message("HQ", "Z.rack"))
 
-  write("HQ/Z.rack", "{blank}{each("#", "panel B 24", "x")}{blank}")
+  write_file("HQ/Z.rack", "{blank}{each("#", "panel B 24", "x")}{blank}")
   expect refusal(:runs) != empty_message("HQ", "Z.rack")
 }

@@ -4,6 +4,7 @@
 import random
 import system { FakeDisk }
 import ../patchlabels
+import ./helpers/files { write_file }
 
 with Fs, Disk, FileInfo, FileControl = FakeDisk.new()
 
@@ -38,7 +39,7 @@ test "valid files get their labels, whatever their names and numbers" (seed: Int
 
     if lines.is_empty() { lines.push("# nothing here yet") }
     rng.shuffle(edit lines)
-    Fs.write_file("campus/{site}/{rack}.rack", lines.join("\n"))
+    write_file("{site}/{rack}.rack", lines.join("\n"))
   }
 
   plan = patchlabels.plan_site("campus", site, Int.max_value())

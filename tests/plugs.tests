@@ -3,22 +3,21 @@
 import system { FakeDisk }
 import ../patchlabels
 import ../src/plug_plan { PlugPlan }
+import ./helpers/files { write_rack }
 
 with Fs, Disk, FileInfo, FileControl = FakeDisk.new()
 
-// Writes a rack's file, whose lines are separated by semicolons.
-pub fn write(rack: Str, lines: Str) {
-  Fs.write_file("campus/{rack}.rack", lines.replace(";", "\n"))
-}
-
 // One run goes from HQ.R1.SW.1, by way of R2, to LAB.R1.SRV.1, and another stays on HQ's switch.
 fn write_campus(more_at_hq: Str = "", more_at_lab: Str = "") {
-  write(
+  write_rack(
     "HQ/R1",
     "panel SW 48; panel A 24; patch SW.1 A.1; trunk A.1 R2.A.1; patch SW.2 SW.10; {more_at_hq}",
   )
-  write("HQ/R2", "panel A 24; panel B 24; patch A.1 B.7; trunk B.7 LAB.R1.A.1")
-  write("LAB/R1", "panel A 24; panel SRV 4; trunk A.1 HQ.R2.B.7; patch A.1 SRV.1; {more_at_lab}")
+  write_rack("HQ/R2", "panel A 24; panel B 24; patch A.1 B.7; trunk B.7 LAB.R1.A.1")
+  write_rack(
+    "LAB/R1",
+    "panel A 24; panel SRV 4; trunk A.1 HQ.R2.B.7; patch A.1 SRV.1; {more_at_lab}",
+  )
 }
 
 // A plan as text, with ` / ` between the lines of a label.
@@ -100,9 +99,9 @@ test "no cable that's connected to a mistake gets labels" {
 }
 
 test "a cable between two racks gets one pair, in either rack and in no other" {
-  write("HQ/R1", "panel SW 48; patch SW.5 R2.A.5")
-  write("HQ/R2", "panel A 24; patch A.5 R1.SW.5; trunk A.5 FL1.WALL.12")
-  write("HQ/FL1", "panel WALL 48")
+  write_rack("HQ/R1", "panel SW 48; patch SW.5 R2.A.5")
+  write_rack("HQ/R2", "panel A 24; patch A.5 R1.SW.5; trunk A.5 FL1.WALL.12")
+  write_rack("HQ/FL1", "panel WALL 48")
   expect printed("HQ", 20, 2, rack: each(none, some("R1"), some("R2"))) == Printed {
     pairs: [("HQ.R1.SW.5>R2.A.5 / >>FL1.WALL.12", "HQ.R2.A.5>R1.SW.5 / <<FL1.WALL.12")],
   }
@@ -111,8 +110,8 @@ test "a cable between two racks gets one pair, in either rack and in no other" {
 }
 
 test "a cable between two sites goes by its port at the picked one" {
-  write("HQ/R1", "panel A 2; patch A.1 LAB.R1.A.9; patch A.2 LAB.R1.A.1")
-  write("LAB/R1", "panel A 9; patch A.9 HQ.R1.A.1; patch A.1 HQ.R1.A.2")
+  write_rack("HQ/R1", "panel A 2; patch A.1 LAB.R1.A.9; patch A.2 LAB.R1.A.1")
+  write_rack("LAB/R1", "panel A 9; patch A.9 HQ.R1.A.1; patch A.1 HQ.R1.A.2")
   pairs = printed("HQ", 60, 1).pairs
   expect pairs.map(pair => pair.0) == ["HQ.R1.A.1>LAB.R1.A.9", "HQ.R1.A.2>LAB.R1.A.1"]
   expect printed("LAB", 60, 1).pairs == pairs.reversed()
@@ -148,8 +147,8 @@ test "a rack is told of a mistake on its cabling, wherever that lies" {
 
 test "a rack has to have a file at the picked site, though that may be a placeholder" {
   write_campus(more_at_hq: "patch SW.9 R9.A.1")
-  write("HQ/R3", "# nothing here yet")
-  write("LAB/R4", "# nothing here yet")
+  write_rack("HQ/R3", "# nothing here yet")
+  write_rack("LAB/R4", "# nothing here yet")
   expect printed("HQ", 16, 3, rack: "R3") == Printed {}
 
   name = each("R9", "R4", "r1", "", "R1.rack", "../LAB/R1")
@@ -163,7 +162,7 @@ test "a rack has to have a file at the picked site, though that may be a placeho
 
 test "it fails as the site's run plan does, whichever rack is picked" {
   write_campus(more_at_lab: "junk")
-  write("HQ/R3", "panel A 2; patch A.1 A.2")
+  write_rack("HQ/R3", "panel A 2; patch A.1 A.2")
   rack = each(none, some("R3"), some("R9"))
   expect printed("HQ", 16, 3, rack) fails :bad_line(_)
   expect printed("ANNEX", 16, 3, rack) fails :unknown_site("ANNEX")
