@@ -2,6 +2,7 @@ import codec
 import file_details
 import system { FakeDisk }
 import ./tests/helpers/files { write_file }
+import ./tests/helpers/plans { Printed, refusal, runs }
 
 with Fs, Disk, FileInfo, FileControl = FakeDisk.new()
 
@@ -10,22 +11,12 @@ fn write_headquarters() {
   write_file("HQ/R2.rack", "panel A 24\npanel SRV 4\npatch A.1 SRV.2\n")
 }
 
-fn texts(site: Str) -> List<Text> {
-  plan_site("campus", site, 40).runs.flat_map(run => [run.first.text, run.last.text])
-}
-
-// Returns why there's no plan for the site.
-fn refusal(site: Str) -> Text? {
-  _ = plan_site("campus", site, 40) catch e { return "{e}" }
-  none
-}
-
-const headquarters_labels: List<Text> = ["HQ.R1.SW.1>HQ.R2.SRV.2", "HQ.R2.SRV.2>HQ.R1.SW.1"]
+const headquarters_plan = Printed { pairs: [("HQ.R1.SW.1>HQ.R2.SRV.2", "HQ.R2.SRV.2>HQ.R1.SW.1")] }
 
 test "a site's plan comes from its own rack files" {
   write_headquarters()
   write_file("LAB/R1.rack", "this isn't read")
-  expect texts("HQ") == headquarters_labels
+  expect runs("HQ", 40) == headquarters_plan
 }
 
 test "the sites are the folders that have names" {
@@ -41,7 +32,7 @@ test "a link to a file isn't a site" {
   write_file("README.md", "")
   file_details.make_symlink("README.md", "campus/README")
   expect sites("campus") == ["HQ"]
-  expect texts("HQ") == ["HQ.R1.A.1>HQ.R1.A.2", "HQ.R1.A.2>HQ.R1.A.1"]
+  expect runs("HQ", 40).pairs == [("HQ.R1.A.1>HQ.R1.A.2", "HQ.R1.A.2>HQ.R1.A.1")]
 }
 
 test "a site has to be named exactly, even on a disk that ignores case" {
@@ -57,7 +48,7 @@ test "files that aren't racks are passed over" {
     write_file("HQ/{file}", "junk")
   }
 
-  expect texts("HQ") == headquarters_labels
+  expect runs("HQ", 40) == headquarters_plan
 }
 
 test "a rack's file with a bad name is refused" {
@@ -69,7 +60,7 @@ test "a rack's file with a bad name is refused" {
 test "a comment may be in another encoding" {
   write_headquarters()
   write_file("HQ/R3.rack", concat(["# caf", [0xe9]]))
-  expect texts("HQ") == headquarters_labels
+  expect runs("HQ", 40) == headquarters_plan
 }
 
 fn write_cable_with(comment: [u8]) {
@@ -84,11 +75,10 @@ const in_thai = "2320cad2c28520e3cbc1e8"
 test "a harmless comment may have an unusual line break, or seem to" {
   hex = each(in_russian, in_thai, codec.hex("# see\u{2028}the plan"))
   write_cable_with(codec.from_hex(hex) else panic("it's hexadecimal"))
-  expect texts("HQ") == ["HQ.R.A.1>HQ.R.A.2", "HQ.R.A.2>HQ.R.A.1"]
-  expect plan_site("campus", "HQ", 40).problems.is_empty()
+  expect runs("HQ", 40) == Printed { pairs: [("HQ.R.A.1>HQ.R.A.2", "HQ.R.A.2>HQ.R.A.1")] }
 }
 
-test "one that could hide a cable is refused, whatever its encoding" {
+test "a comment that could hide a cable is refused, whatever its encoding" {
   var comment = copy "# ".bytes
   if each(false, true) { comment.push(0xe9) }
   comment.extend("see{each("\u{2028}", "\u{85}", "\u{c}")}{each("patch", "PATCH")} A.3 A.4")
@@ -132,8 +122,8 @@ fn write_linked_sites() {
 
 test "a run is followed through other sites, and has the same labels at each" {
   write_linked_sites()
-  expect texts(each("EAST", "CORE", "WEST"))
-    == ["EAST.R1.A.1>WEST.R1.A.1", "WEST.R1.A.1>EAST.R1.A.1"]
+  expect runs(each("EAST", "CORE", "WEST"), 40).pairs
+    == [("EAST.R1.A.1>WEST.R1.A.1", "WEST.R1.A.1>EAST.R1.A.1")]
 }
 
 test "another site is read only if a run leads there" {
@@ -161,7 +151,7 @@ test "a port that's patched twice at another site costs the run its labels" {
 test "a plan doesn't know of a cable that only a site which it doesn't read lists" {
   write_linked_sites()
   write_file("ANNEX/R1.rack", "panel A 2\ntrunk A.1 CORE.R1.A.3\npatch A.2 EAST.R1.A.1")
-  expect texts("EAST") == ["EAST.R1.A.1>WEST.R1.A.1", "WEST.R1.A.1>EAST.R1.A.1"]
+  expect runs("EAST", 40).pairs == [("EAST.R1.A.1>WEST.R1.A.1", "WEST.R1.A.1>EAST.R1.A.1")]
 
   // A spare trunk leads from CORE to ANNEX, so CORE's plan does.
   plan = plan_site("campus", "CORE", 40)
@@ -173,12 +163,12 @@ test "a plan doesn't know of a cable that only a site which it doesn't read list
 test "a disk that fails gives the whole plan or none" {
   write_headquarters()
   simulate(() => {
-    found = texts("HQ") catch e {
+    found = runs("HQ", 40) catch e {
       expect e is :unreadable(_, _) | :interrupted
       return
     }
 
-    expect found == headquarters_labels
+    expect found == headquarters_plan
   })
 }
 

@@ -107,7 +107,7 @@ test "a comment is refused exactly if a keyword comes after a line break in it" 
   }
 }
 
-test "an editor that shows those breaks shows no panel or cable that's passed over" (seed: Int) {
+test "an editor that shows unusual breaks shows no panel or cable that's passed over" (seed: Int) {
   var rng = random.new(seed)
   for _ in 0..20 {
     comment = random_comment(edit rng).utf8_lossy()

@@ -13,7 +13,7 @@ fn rack_with(ends: (Place, Place)) -> Rack {
   Rack { site: from.site, name: "R", panels: Map(), cables: [cable] }
 }
 
-test "it has just the ports that cables lead to, whatever order they come in" (
+test "a reach has just the ports that cables lead to, whatever order they come in" (
   cables: List<(Place, Place)>,
 ) {
   var reach = Reach("S0"), expected = Set<Place>.of([0, 1])

@@ -14,7 +14,7 @@ test "two cabled ports whose panels differ only in case each clash with the othe
   expect twins.message_for("a.1") == "HQ.R1.a.1 would read the same as HQ.R1.A.1"
 }
 
-test "so do two whose racks or sites differ only in case" {
+test "two ports clash if their racks or sites differ only in case" {
   (site, name) = each(("HQ", "r1"), ("hq", "R1"), ("Hq", "r1"))
   twins =
     Twins([rack_at("HQ", "R1", "{panels}; patch A.9 A.10"), rack_at(site, name, "panel A 9")], [])

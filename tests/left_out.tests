@@ -6,135 +6,101 @@ import io
 import system { FakeDisk }
 import ../patchlabels
 import ./helpers/files { write_file }
+import ./helpers/plans { PlanKind, Printed, empty_message, refusal, runs, stray_message }
 
 with Fs, Disk, FileInfo, FileControl = FakeDisk.new()
 
 // Only Z's file, which is saved under the name given, says that R's run goes on to Z.
-fn write_campus(z_file: Str = "Z.rack", more_in_r: Str = "") {
+fn write_run_to_z(z_file: Str = "Z.rack", more_in_r: Str = "") {
   write_file("HQ/R.rack", "panel A 24\npatch A.1 A.2\n{more_in_r}")
   write_file("HQ/{z_file}", "panel B 24\ntrunk B.1 R.A.2\n")
 }
 
-const right_labels: List<Text> = ["HQ.R.A.1>HQ.Z.B.1", "HQ.Z.B.1>HQ.R.A.1"]
-
-// Returns HQ's run labels, and expects no problems.
-fn labels() -> List<Text> {
-  plan = patchlabels.plan_site("campus", "HQ", 40)
-  expect plan.problems.is_empty()
-  plan.runs.flat_map(run => [run.first.text, run.last.text])
-}
-
-pub type PlanKind = runs | runs_in_capitals | plugs | plugs_in_capitals | rack | rack_in_capitals
-
-// Returns why there's no plan of this kind for HQ, or for its rack R.
-pub fn refusal(kind: PlanKind) -> Text? {
-  picked: Str? = if kind is :rack | :rack_in_capitals { "R" } else { none }
-  {
-    match kind {
-      :runs => _ = patchlabels.plan_site("campus", "HQ", 40)
-      :runs_in_capitals => _ = patchlabels.plan_site_in_capitals("campus", "HQ", 40)
-      :plugs | :rack => _ = patchlabels.plan_plugs("campus", "HQ", 24, 2, picked)
-      :plugs_in_capitals | :rack_in_capitals =>
-        _ = patchlabels.plan_plugs_in_capitals("campus", "HQ", 24, 2, picked)
-    }
-  } catch e {
-    return "{e}"
-  }
-
-  none
-}
+const right_plan = Printed { pairs: [("HQ.R.A.1>HQ.Z.B.1", "HQ.Z.B.1>HQ.R.A.1")] }
 
 fn expect_refusal(message: Str) {
-  for kind in PlanKind.all { expect (kind, refusal(kind)) == (kind, message) }
-}
-
-pub fn stray_message(site: Str, file: Str, rack: Str) -> Text {
-  "{site}/{file}: this isn't read, since rack {rack}'s file belongs at {site}/{rack}.rack"
+  for kind in PlanKind.all { expect (kind, refusal("HQ", kind)) == (kind, message) }
 }
 
 test "a rack's file with more after its name stops the plan" {
   file = each("Z.rack.txt", "Z.RACK.TXT")
-  write_campus(file)
+  write_run_to_z(file)
   expect_refusal(stray_message("HQ", file, "Z"))
   expect patchlabels.sites("campus") == ["HQ"]
 }
 
-test "so does one in a subfolder, even if that's named like the file" {
+test "a rack's file in a subfolder stops the plan, even if that's named like the file" {
   file = each("floor2/Z.rack", "floor2/room4/Z.rack", "floor2/Z.rack.txt", "Z.rack/Z.rack")
-  write_campus(file)
+  write_run_to_z(file)
   expect_refusal(stray_message("HQ", file, "Z"))
 }
 
-test "so does a subfolder that can't be listed, unless it's hidden" {
-  write_campus()
+test "a subfolder that can't be listed stops the plan, unless it's hidden" {
+  write_run_to_z()
   for folder in ["floor2/room4", ".trash", "floor2/.trash"] {
     io.make_folders(system.any_path("campus/HQ/{folder}"))
   }
 
   Fs.denied.extend(["campus/HQ/.trash", "campus/HQ/floor2/.trash"])
-  expect labels() == right_labels
+  expect runs("HQ", 40) == right_plan
 
   file_details.chmod("campus/HQ/floor2/room4", each(0o000, 0o300))
   expect_refusal("campus/HQ/floor2/room4: access is denied")
 }
 
 test "backups, hidden files, other files and links to folders are passed over" {
-  write_campus()
+  write_run_to_z()
   for file in ["Z.rack.bak", "old/Z.rack"] { write_file("HQ/{file}", "nonsense\n") }
   for file in [".retired/R9.rack", "R9.rack~", "notes.txt", "photos/front.jpg"] {
     write_file("HQ/{file}", "")
   }
 
   file_details.make_symlink("..", "campus/HQ/photos/up")
-  expect labels() == right_labels
-}
-
-pub fn empty_message(site: Str, file: Str) -> Text {
-  "{site}/{file} is empty: restore it, or give it a comment if the rack has nothing in it yet"
+  expect runs("HQ", 40) == right_plan
 }
 
 test "an empty rack file stops the plan" {
-  write_campus()
+  write_run_to_z()
   write_file("HQ/Z.rack", each("", "\u{feff} \r\n\r\n"))
   expect_refusal(empty_message("HQ", "Z.rack"))
 }
 
-test "one with only a comment is a placeholder" {
-  write_campus()
+test "a rack file with only a comment is a placeholder" {
+  write_run_to_z()
   write_file("HQ/Z.rack", "# nothing here yet")
-  expect labels() == ["HQ.R.A.1>HQ.R.A.2", "HQ.R.A.2>HQ.R.A.1"]
+  expect runs("HQ", 40) == Printed { pairs: [("HQ.R.A.1>HQ.R.A.2", "HQ.R.A.2>HQ.R.A.1")] }
 }
 
 // Puts an empty file at LAB, which HQ's cables lead to only once `link_lab` is called.
 fn write_lab(file: Str) {
-  write_campus()
+  write_run_to_z()
   write_file("LAB/Q.rack", "panel A 24")
   write_file("LAB/{file}", "")
 }
 
 fn link_lab() {
-  write_campus(more_in_r: "patch A.5 LAB.Q.A.1")
+  write_run_to_z(more_in_r: "patch A.5 LAB.Q.A.1")
   write_file("LAB/Q.rack", "panel A 24\npatch A.1 HQ.R.A.5")
 }
 
 test "a stray at another site stops the plan only if that site is read" {
   write_lab("E.rack.txt")
-  expect labels() == right_labels
+  expect runs("HQ", 40) == right_plan
 
   link_lab()
   expect_refusal(stray_message("LAB", "E.rack.txt", "E"))
 }
 
-test "so does an empty rack file" {
+test "an empty rack file at another site stops the plan only if that site is read" {
   write_lab("E.rack")
-  expect labels() == right_labels
+  expect runs("HQ", 40) == right_plan
 
   link_lab()
   expect_refusal(empty_message("LAB", "E.rack"))
 }
 
 test "a disk that fails never hides a stray" {
-  write_campus("floor2/room4/Z.rack")
+  write_run_to_z("floor2/room4/Z.rack")
   simulate(() => {
     _ = patchlabels.plan_site("campus", "HQ", 40) catch e {
       expect e is :stray_file("HQ", "floor2/room4/Z.rack", "Z") | :unreadable(_, _) | :interrupted
@@ -161,11 +127,11 @@ const blanks: List<Text> = [
 ]
 
 test "a rack's file is called empty exactly if it's all white space" (picks: List<u8>) {
-  write_campus()
+  write_run_to_z()
   blank = picks.map(pick => blanks[Int(pick) % blanks.size]).join("")
   write_file("HQ/Z.rack", blank)
   expect_refusal(empty_message("HQ", "Z.rack"))
 
   write_file("HQ/Z.rack", "{blank}{each("#", "panel B 24", "x")}{blank}")
-  expect refusal(:runs) != empty_message("HQ", "Z.rack")
+  expect refusal("HQ") != empty_message("HQ", "Z.rack")
 }

@@ -6,7 +6,7 @@ import io
 import random
 import system { FakeDisk }
 import ../patchlabels
-import ./left_out { PlanKind, refusal, stray_message }
+import ./helpers/plans { PlanKind, misnamed_message, refusal, stray_message }
 
 with Fs, Disk, FileInfo, FileControl = FakeDisk.new()
 
@@ -93,7 +93,7 @@ fn Entry.fault(self, racks: [Text]) -> Text? {
   }
 
   if @folders.is_empty() and extensions.any(extension => @ending.ends_with(extension)) {
-    return "HQ/{@path()}: a rack's file has to be NAME.rack, with only ASCII letters, digits, - and _ in NAME"
+    return misnamed_message("HQ", @path())
   }
 
   none
@@ -114,7 +114,7 @@ test "there's a plan exactly if no rack would be left out, and it's of the racks
 
   faults = faults_in(tree)
   for kind in PlanKind.all {
-    match refusal(kind) {
+    match refusal("HQ", kind) {
       some(message) => expect faults.has(message)
       none => expect faults == []
     }
