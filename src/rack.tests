@@ -1,5 +1,6 @@
 import random
 import unicode
+import /tests/helpers/choices { pick }
 
 fn listed(rack: Rack) -> List<Text> {
   rack.cables.map(cable => "{cable.line} {cable.kind} {cable.from.id()} {cable.to.id()}")
@@ -71,13 +72,13 @@ fn random_comment(edit rng: random.Rng) -> List<u8> {
   var comment = copy "#".bytes
   for _ in 0..rng.below(8) {
     match rng.below(8) {
-      0 | 1 => comment.extend(breaks[rng.below(breaks.size)])
+      0 | 1 => comment.extend(pick(edit rng, breaks))
       2 => {
-        for c in lines[rng.below(lines.size)].bytes {
+        for c in pick(edit rng, lines).bytes {
           comment.push(if rng.below(8) == 0 { c.upper_ascii() } else { c })
         }
       }
-      3 | 4 => comment.extend(scraps[rng.below(scraps.size)])
+      3 | 4 => comment.extend(pick(edit rng, scraps))
       5 => comment.push(loose_bytes[rng.below(loose_bytes.size)])
       else => comment.push(u8(rng.below(256)))
     }

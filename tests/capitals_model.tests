@@ -1,7 +1,6 @@
 // Compares labels in capitals with the ordinary ones, which the other models check, on random
 // campuses where names differ only in case.
 
-import random
 import system { FakeDisk }
 import ../patchlabels
 import ../src/label { Label }
@@ -11,8 +10,11 @@ import ../src/plug_plan { PlugPair, PlugPlan }
 import ../src/port { Port }
 import ../src/problem { Problem }
 import ../src/twins { Clash }
-import ./campuses { Address, Wire, panel_size, rack_names, site_names }
-import ./model
+import ./helpers/files { write_file }
+import ./helpers/model
+import ./helpers/random_campus {
+  Address, Wire, panel_size, rack_files, rack_names, random_wires, site_names,
+}
 
 with Fs, Disk, FileInfo, FileControl = FakeDisk.new()
 
@@ -41,13 +43,15 @@ fn renamed_port(port: Address, seed: Int) -> Address {
   }
 }
 
-fn write_campus(folder: Str, seed: Int) -> Campus {
-  wires = campuses.random_wires(seed)
-  var rng = random.new(seed), campus = Campus {}
+fn write_renamed_campus(folder: Str, seed: Int) -> Campus {
+  wires = random_wires(seed)
+  for (path, text) in rack_files(wires, seed) {
+    write_file(renamed(path, seed), renamed(text, seed), campus: folder)
+  }
+
+  var campus = Campus {}
   for site in site_names {
     for rack in rack_names(site) {
-      text = renamed(campuses.rack_text(wires, site, rack, edit rng), seed)
-      Fs.write_file("{folder}/{renamed("{site}/{rack}", seed)}.rack", text)
       campus.racks.push((renamed(site, seed), renamed(rack, seed)))
       for panel in ["A", "B"] {
         for number in 1..=panel_size(site, rack, panel) {
@@ -131,7 +135,7 @@ test "a run plan in capitals is the ordinary one, less the runs that clash" (
   seed: Int,
   width: Width,
 ) {
-  campus = write_campus("campus", seed)
+  campus = write_renamed_campus("campus", seed)
   for site in campus.sites() {
     ordinary = patchlabels.plan_site("campus", site, width)
     plan = patchlabels.plan_site_in_capitals("campus", site, width)
@@ -159,7 +163,7 @@ test "a plug plan in capitals is the ordinary one, less the cables that clash" (
   seed: Int,
   width: Width,
 ) {
-  campus = write_campus("campus", seed)
+  campus = write_renamed_campus("campus", seed)
   for (site, rack) in campus.scopes() {
     ordinary = patchlabels.plan_plugs("campus", site, width, 2, rack)
     plan = patchlabels.plan_plugs_in_capitals("campus", site, width, 2, rack)
@@ -185,7 +189,7 @@ test "a plug plan in capitals is the ordinary one, less the cables that clash" (
 
 // The printer files labels by identifier, so this looks at all that it could be sent.
 test "an identifier means one port, whatever is picked and in either lettering" (seed: Int) {
-  campus = write_campus("campus", seed)
+  campus = write_renamed_campus("campus", seed)
   var filed = Map<Text, Port>()
   for (site, rack) in campus.scopes() {
     runs = patchlabels.plan_site("campus", site, 40).runs
@@ -205,7 +209,7 @@ test "an identifier means one port, whatever is picked and in either lettering" 
 test "the random campuses have labels that capitals change, and every kind of clash" {
   var changed = 0, clashes = List<Clash>()
   for seed in 0..240 {
-    for site in write_campus("campus{seed}", seed).sites() {
+    for site in write_renamed_campus("campus{seed}", seed).sites() {
       plan = patchlabels.plan_site_in_capitals("campus{seed}", site, 40)
       changed += plan.runs.count(run => run.first.id != run.first.own.id())
       for problem in plan.problems {

@@ -4,6 +4,7 @@
 import random
 import system { FakeDisk }
 import ../patchlabels
+import ./helpers/choices { pick }
 import ./helpers/files { write_file }
 
 with Fs, Disk, FileInfo, FileControl = FakeDisk.new()
@@ -12,7 +13,7 @@ const alphabet = "ABCDEFGHIJKLMNOPQRSTUVWXYZabcdefghijklmnopqrstuvwxyz0123456789
 const odd_names: List<Text> = ["panel", "patch", "trunk", "rack", "0", "007", "-", "_"]
 
 fn random_name(edit rng: random.Rng) -> Text {
-  if rng.below(8) == 0 { return odd_names[rng.below(odd_names.size)] }
+  if rng.below(8) == 0 { return pick(edit rng, odd_names) }
   var name = ""
   for _ in 0..=rng.below(if rng.below(8) == 0 { 200 } else { 4 }) {
     name.push(alphabet[rng.below(alphabet.size)])

@@ -3,8 +3,11 @@
 
 import system { FakeDisk }
 import ../patchlabels
-import ./campuses { Address, Wire, kinds, random_wires, rack_names, site_names }
-import ./model { Outcome, connected, far_ends, ids, loaded_sites, ports_at, write_campus }
+import ./helpers/files { write_file }
+import ./helpers/model { Outcome, connected, far_ends, ids, loaded_sites, ports_at }
+import ./helpers/random_campus {
+  Address, Wire, kinds, rack_names, random_wires, site_names, write_random_campus,
+}
 
 with Fs, Disk, FileInfo, FileControl = FakeDisk.new()
 
@@ -119,15 +122,13 @@ test "each site's and rack's plugs agree with the model" (
   width: Width,
   lines: LineCount,
 ) {
-  wires = random_wires(seed)
-  write_campus(wires, seed)
+  wires = write_random_campus(seed)
   for request in requests(width, lines) { expect_plan(request, plug_model(wires, request)) }
 }
 
 test "a bad file stops the plugs of just the sites whose runs it stops" (seed: Int) {
-  wires = random_wires(seed)
-  write_campus(wires, seed)
-  Fs.write_file("campus/S/R5.rack", "junk")
+  wires = write_random_campus(seed)
+  write_file("S/R5.rack", "junk")
   for request in requests(20, 2) {
     if loaded_sites(wires, request.site).has("S") {
       expect patchlabels.plan_plugs("campus", request.site, 20, 2, request.rack) fails :bad_line(_)
@@ -138,7 +139,7 @@ test "a bad file stops the plugs of just the sites whose runs it stops" (seed: I
 }
 
 test "no identifier is on two different plug labels, whatever is picked" (seed: Int) {
-  write_campus(random_wires(seed), seed)
+  _ = write_random_campus(seed)
   var printed = Map<Text, List<Text>>()
   for request in requests(20, 4) {
     for pair in patchlabels.plan_plugs("campus", request.site, 20, 4, request.rack).pairs {

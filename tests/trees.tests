@@ -6,6 +6,8 @@ import io
 import random
 import system { FakeDisk }
 import ../patchlabels
+import ./helpers/choices { pick }
+import ./helpers/files { write_file }
 import ./helpers/plans { PlanKind, misnamed_message, refusal, stray_message }
 
 with Fs, Disk, FileInfo, FileControl = FakeDisk.new()
@@ -30,8 +32,6 @@ fn Entry.path(self) -> Text { (@folders + [@stem + @ending]).join("/") }
 fn Entry.is_rack(self) -> Bool {
   @folders.is_empty() and rack_names.has(@stem) and @ending == ".rack"
 }
-
-fn pick(edit rng: random.Rng, choices: [Text]) -> Text { choices[rng.below(choices.size)] }
 
 fn random_entry(edit rng: random.Rng) -> Entry {
   form = rng.below(3)
@@ -65,13 +65,13 @@ fn random_tree(seed: Int) -> List<Entry> {
   entries
 }
 
-fn Entry.write(self, edit rng: random.Rng) {
+fn Entry.make(self, edit rng: random.Rng) {
   io.make_folders(system.any_path((["campus/HQ"] + @folders).join("/")))
-  path = "campus/HQ/{@path()}"
+  path = "HQ/{@path()}"
   site = "../".repeat(@folders.size) + "."
   match @thing {
-    :file if @is_rack() => Fs.write_file(path, "panel A 2\npatch A.1 A.2")
-    :file => Fs.write_file(path, pick(edit rng, ["", "nonsense", "patch R.A.1 R.A.9"]))
+    :file if @is_rack() => write_file(path, "panel A 2\npatch A.1 A.2")
+    :file => write_file(path, pick(edit rng, ["", "nonsense", "patch R.A.1 R.A.9"]))
     :link_to_file => link(path, "{site}/R.rack")
     :broken_link => link(path, "gone")
     :link_to_folder => link(path, site)
@@ -79,7 +79,7 @@ fn Entry.write(self, edit rng: random.Rng) {
 }
 
 fn link(path: Str, target: Str) {
-  file_details.make_symlink(system.any_path(target), system.any_path(path))
+  file_details.make_symlink(system.any_path(target), system.any_path("campus/{path}"))
 }
 
 // Returns the message for this entry, if it should stop the plan.
@@ -110,7 +110,7 @@ test "there's a plan exactly if no rack would be left out, and it's of the racks
 ) {
   var rng = random.new(seed)
   tree = random_tree(seed)
-  for entry in tree { entry.write(edit rng) }
+  for entry in tree { entry.make(edit rng) }
 
   faults = faults_in(tree)
   for kind in PlanKind.all {

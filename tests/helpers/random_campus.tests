@@ -1,7 +1,9 @@
-// Makes random campuses for the model's tests, and spells out their files. It calls nothing of the
+// Makes random campuses for the models' tests, and spells out their files. It calls nothing of the
 // library's.
 
 import random
+import ./choices { pick }
+import ./files { write_file }
 
 pub data Address { site: Text, rack: Text, panel: Text, number: Int }
 
@@ -36,8 +38,6 @@ pub fn panel_size(site: Str, rack: Str, panel: Str) -> Int {
     else => 0
   }
 }
-
-fn pick(edit rng: random.Rng, choices: [Text]) -> Text { choices[rng.below(choices.size)] }
 
 // Returns a port that's usually real, and usually at the site `near`.
 fn random_port(edit rng: random.Rng, near: Str) -> Address {
@@ -99,7 +99,7 @@ fn spelled(port: Address, site: Str, rack: Str, edit rng: random.Rng) -> Text {
   parts[rng.below(optional + 1)..].join(".")
 }
 
-pub fn rack_text(wires: [Wire], site: Str, rack: Str, edit rng: random.Rng) -> Text {
+fn rack_text(wires: [Wire], site: Str, rack: Str, edit rng: random.Rng) -> Text {
   var lines = List<Text>()
   for wire in wires.filter(wire => wire.site == site and wire.rack == rack) {
     while lines.size < wire.number - 1 { lines.push(pick(edit rng, ["", " ", "# patch A.1 A.2"])) }
@@ -115,4 +115,23 @@ pub fn rack_text(wires: [Wire], site: Str, rack: Str, edit rng: random.Rng) -> T
   }
 
   lines.join(pick(edit rng, ["\n", "\r\n", "\r"]))
+}
+
+// Returns the path and the text of each rack's file.
+pub fn rack_files(wires: [Wire], seed: Int) -> List<(Text, Text)> {
+  var rng = random.new(seed), found = List<(Text, Text)>()
+  for site in site_names {
+    for rack in rack_names(site) {
+      found.push(("{site}/{rack}.rack", rack_text(wires, site, rack, edit rng)))
+    }
+  }
+
+  found
+}
+
+// Writes the seed's campus, and returns its cables.
+pub fn write_random_campus(seed: Int) -> List<Wire> {
+  wires = random_wires(seed)
+  for (path, text) in rack_files(wires, seed) { write_file(path, text) }
+  wires
 }
