@@ -1,9 +1,9 @@
 //! Runs the built command on real files.
 
+mod scratch;
+
 use std::ffi::OsStr;
-use std::fs;
 use std::os::unix::ffi::OsStrExt;
-use std::path::Path;
 use std::process::Command;
 
 const CAMPUS: &str = concat!(env!("CARGO_MANIFEST_DIR"), "/../../examples/campus");
@@ -60,15 +60,13 @@ fn a_failure_prints_no_labels() {
 }
 
 /// Makes a campus with the rack HQ/R and one more file, and expects every kind of plan to fail.
-fn assert_no_plan(campus: &str, file: &str, text: &str, message: &str) {
-    let campus = Path::new(env!("CARGO_TARGET_TMPDIR")).join(campus);
-    let _ = fs::remove_dir_all(&campus);
-    fs::create_dir_all(campus.join(file).parent().unwrap()).unwrap();
-    fs::write(campus.join("HQ/R.rack"), "panel A 24\npatch A.1 A.2\n").unwrap();
-    fs::write(campus.join(file), text).unwrap();
+fn assert_no_plan(name: &str, file: &str, text: &str, message: &str) {
+    let campus = scratch::Campus::new(name);
+    campus.write("HQ/R.rack", "panel A 24\npatch A.1 A.2\n");
+    campus.write(file, text);
     for lettering in [&[][..], &["--capitals"]] {
         for stock in [&["40"][..], &["24", "2"], &["24", "2", "R"]] {
-            let args = [lettering, &[campus.to_str().unwrap(), "HQ"], stock].concat();
+            let args = [lettering, &[campus.folder(), "HQ"], stock].concat();
             assert_eq!(run(&args), (2, "".into(), format!("{file}{message}\n")));
         }
     }
@@ -140,7 +138,7 @@ fn run_labels_are_in_capitals_only_if_that_is_asked_for() {
 }
 
 #[test]
-fn so_are_plug_labels_for_a_site_or_a_rack() {
+fn plug_labels_for_a_site_or_a_rack_can_be_in_capitals() {
     for rack in [&[][..], &["mdf"]] {
         let args = [&["--capitals", LOWERCASE, "Sci", "19", "2"], rack].concat();
         let (code, labels, problems) = run(&args[1..]);

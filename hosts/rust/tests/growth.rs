@@ -1,7 +1,7 @@
 //! Checks that the time to plan a site doesn't grow much faster than its files.
 
-use std::fs;
-use std::path::Path;
+mod scratch;
+
 use std::time::{Duration, Instant};
 
 use stet_patchlabels::{
@@ -9,7 +9,7 @@ use stet_patchlabels::{
 };
 
 /// The text of each rack's file, by its `SITE/RACK`. The site that's planned is S1.
-type Campus = Vec<(String, String)>;
+type Racks = Vec<(String, String)>;
 
 fn runs(folder: &str) -> Plan {
     stet::block_on(plan_site(folder, "S1", 40)).unwrap()
@@ -21,28 +21,23 @@ fn plugs(folder: &str) -> PlugPlan {
 }
 
 /// Returns the plan, and the best of three times for making it.
-fn timed_plan<P>(name: &str, campus: Campus, make: fn(&str) -> P) -> (P, Duration) {
-    let folder = Path::new(env!("CARGO_TARGET_TMPDIR")).join(name);
-    let _ = fs::remove_dir_all(&folder);
-    for (rack, text) in campus {
-        let file = folder.join(format!("{rack}.rack"));
-        fs::create_dir_all(file.parent().unwrap()).unwrap();
-        fs::write(file, text).unwrap();
+fn timed_plan<P>(name: &str, racks: Racks, make: fn(&str) -> P) -> (P, Duration) {
+    let campus = scratch::Campus::new(name);
+    for (rack, text) in racks {
+        campus.write(&format!("{rack}.rack"), &text);
     }
 
     let tries = (0..3).map(|_| {
         let start = Instant::now();
-        let plan = make(folder.to_str().unwrap());
+        let plan = make(campus.folder());
         (plan, start.elapsed())
     });
 
-    let best = tries.min_by_key(|(_, time)| *time).unwrap();
-    fs::remove_dir_all(folder).unwrap();
-    best
+    tries.min_by_key(|(_, time)| *time).unwrap()
 }
 
 /// One run, which passes through each site in turn.
-fn chain_of_sites(size: usize) -> Campus {
+fn chain_of_sites(size: usize) -> Racks {
     let site = |n: usize| {
         let mut text = "panel A 2\npatch A.1 A.2\n".to_string();
         if n > 1 {
@@ -74,7 +69,7 @@ fn rack(name: &str, size: usize, lines: impl Fn(usize) -> String) -> (String, St
 }
 
 /// Returns `size` of whatever the shape is made of.
-fn campus(shape: &str, size: usize) -> Campus {
+fn campus(shape: &str, size: usize) -> Racks {
     let next = |n: usize| n % size + 1;
     let one_rack = |lines: &dyn Fn(usize) -> String| vec![rack("S1/R", size, lines)];
     match shape {
@@ -132,7 +127,7 @@ fn time_keeps_in_step_with_size_in_every_shape() {
 }
 
 /// One rack whose panels all have the same name in capitals, and a cable on each.
-fn spellings(size: usize) -> Campus {
+fn spellings(size: usize) -> Racks {
     let panel = |n: usize| {
         let letter = |bit: usize| if n >> bit & 1 == 1 { 'a' } else { 'A' };
         let name: String = (0..15).map(letter).collect();

@@ -1,24 +1,21 @@
 //! Plans sites that are far larger than a real one, where a slow step or a deep recursion would show.
 
+mod scratch;
+
 use std::fmt::Write;
-use std::fs;
-use std::path::Path;
 
 use stet_patchlabels::{plan_plugs, plan_site, stet, Plan, PlugPlan, Problem};
 
 /// Writes a campus whose one site has these racks, named R0, R1 and so on, and plans that site's
 /// runs and its plugs.
-fn plan(campus: &str, racks: impl Iterator<Item = String>) -> (Plan, PlugPlan) {
-    let folder = Path::new(env!("CARGO_TARGET_TMPDIR")).join(campus);
-    fs::create_dir_all(folder.join("HQ")).unwrap();
+fn plan(name: &str, racks: impl Iterator<Item = String>) -> (Plan, PlugPlan) {
+    let campus = scratch::Campus::new(name);
     for (i, text) in racks.enumerate() {
-        fs::write(folder.join(format!("HQ/R{i}.rack")), text).unwrap();
+        campus.write(&format!("HQ/R{i}.rack"), &text);
     }
 
-    let path = folder.to_str().unwrap();
-    let plan = stet::block_on(plan_site(path, "HQ", 40)).unwrap();
-    let plugs = stet::block_on(plan_plugs(path, "HQ", 24, 2, None)).unwrap();
-    fs::remove_dir_all(folder).unwrap();
+    let plan = stet::block_on(plan_site(campus.folder(), "HQ", 40)).unwrap();
+    let plugs = stet::block_on(plan_plugs(campus.folder(), "HQ", 24, 2, None)).unwrap();
     (plan, plugs)
 }
 
