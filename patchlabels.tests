@@ -1,8 +1,8 @@
 import codec
 import file_details
 import system { FakeDisk }
-import ./tests/helpers/files { write_file }
-import ./tests/helpers/plans { Printed, refusal, runs }
+import ./tests/helpers/files { write_file, write_run_to_z }
+import ./tests/helpers/plans { Printed, plugs_in_capitals, refusal, runs }
 
 with Fs, Disk, FileInfo, FileControl = FakeDisk.new()
 
@@ -25,6 +25,13 @@ test "the sites are the folders that have names" {
   }
 
   expect sites("campus") == ["HQ", "LAB"]
+}
+
+test "a site with no rack files has plans with nothing in them, and no rack to pick" {
+  write_run_to_z()
+  write_file("NEW/notes.txt", "")
+  expect runs("NEW", 40) == Printed {} and plugs_in_capitals("NEW", 24, 2) == Printed {}
+  expect refusal("NEW", each(:rack, :rack_in_capitals)) == "there's no rack named R at site NEW"
 }
 
 test "a link to a file isn't a site" {

@@ -194,3 +194,34 @@ test "a port with no cable can cost plug labels, however many ports its panel ha
     unlabeled: ["X.R.A.1", "X.R.S.1"],
   }
 }
+
+test "of several ports that read the same, the one on the largest panel is named" {
+  write_rack(
+    "X/R",
+    "panel ab 4; panel Ab 24; panel AB 12; panel S 9; patch ab.2 S.1; patch Ab.10 S.2; patch Ab.20 S.3",
+  )
+  expect runs_in_capitals("X", 40) == Printed {
+    pairs: [("X.R.AB.20>X.R.S.3", "X.R.S.3>X.R.AB.20")],
+    problems: [
+      "the labels for X.R.Ab.10 and X.R.S.2 can't be in capitals: X.R.Ab.10 would read the same as X.R.AB.10",
+      "the labels for X.R.S.1 and X.R.ab.2 can't be in capitals: X.R.ab.2 would read the same as X.R.Ab.2",
+    ],
+    unlabeled: ["X.R.Ab.10", "X.R.S.2", "X.R.S.1", "X.R.ab.2"],
+  }
+}
+
+test "mistakes are reported first, then cables that don't fit, and then those that clash" {
+  write_rack(
+    "X/R",
+    "panel A 24; panel a 10; panel Z 9; patch A.1 A.2; patch A.10 A.11; patch Z.1 Z.1; patch Z.2 Z.3",
+  )
+  expect plugs_in_capitals("X", 12, 1) == Printed {
+    pairs: [("X.R.Z.2>Z.3", "X.R.Z.3>Z.2")],
+    problems: [
+      "a run loops back on itself: X.R.Z.1",
+      "the labels for the cable from X.R.A.10 to X.R.A.11 need a width of 13",
+      "the labels for X.R.A.1 and X.R.A.2 can't be in capitals: X.R.A.1 would read the same as X.R.a.1",
+    ],
+    unlabeled: ["X.R.Z.1", "X.R.A.10", "X.R.A.11", "X.R.A.1", "X.R.A.2"],
+  }
+}

@@ -5,16 +5,12 @@ import file_details
 import io
 import system { FakeDisk }
 import ../patchlabels
-import ./helpers/files { write_file }
-import ./helpers/plans { PlanKind, Printed, empty_message, refusal, runs, stray_message }
+import ./helpers/files { write_file, write_run_to_z }
+import ./helpers/plans {
+  PlanKind, Printed, empty_message, misnamed_message, refusal, runs, stray_message,
+}
 
 with Fs, Disk, FileInfo, FileControl = FakeDisk.new()
-
-// Only Z's file, which is saved under the name given, says that R's run goes on to Z.
-fn write_run_to_z(z_file: Str = "Z.rack", more_in_r: Str = "") {
-  write_file("HQ/R.rack", "panel A 24\npatch A.1 A.2\n{more_in_r}")
-  write_file("HQ/{z_file}", "panel B 24\ntrunk B.1 R.A.2\n")
-}
 
 const right_plan = Printed { pairs: [("HQ.R.A.1>HQ.Z.B.1", "HQ.Z.B.1>HQ.R.A.1")] }
 
@@ -59,10 +55,43 @@ test "backups, hidden files, other files and links to folders are passed over" {
   expect runs("HQ", 40) == right_plan
 }
 
+test "a stray needs a name that a rack could have, and is a backup only of that very name" {
+  write_run_to_z()
+  for file in ["old/R 1.rack", "R 1.rack.txt", "Z.rack.rack"] { write_file("HQ/{file}", "x\n") }
+  expect runs("HQ", 40) == right_plan
+
+  write_file("HQ/z.rack.bak", "x\n")
+  expect_refusal("HQ/z.rack.bak: this isn't read, since rack z's file belongs at HQ/z.rack")
+}
+
+test "the first bad rack file is named, and a stray only if there's none" {
+  write_run_to_z()
+  write_file("HQ/M.rack", "")
+  for file in ["A.rack.txt", "Y 1.rack"] { write_file("HQ/{file}", "panel A 2\n") }
+  expect_refusal(empty_message("HQ", "M.rack"))
+
+  io.remove("campus/HQ/M.rack")
+  expect_refusal(misnamed_message("HQ", "Y 1.rack"))
+
+  io.remove("campus/HQ/Y 1.rack")
+  expect_refusal(stray_message("HQ", "A.rack.txt", "A"))
+}
+
 test "an empty rack file stops the plan" {
   write_run_to_z()
-  write_file("HQ/Z.rack", each("", "\u{feff} \r\n\r\n"))
+  write_file("HQ/Z.rack", each("", "\u{feff} \r\n\r\n", "\u{200b}"))
   expect_refusal(empty_message("HQ", "Z.rack"))
+}
+
+test "a rack file of zeros, or of a UTF-16 byte order mark, has a bad line" {
+  write_run_to_z()
+  if each(false, true) {
+    write_file("HQ/Z.rack", [0; 64])
+  } else {
+    write_file("HQ/Z.rack", [0xff, 0xfe])
+  }
+
+  expect_refusal("HQ/Z.rack:1: expected `panel NAME PORTS`, `patch PORT PORT` or `trunk PORT PORT`")
 }
 
 test "a rack file with only a comment is a placeholder" {
