@@ -4,9 +4,11 @@
 must only panic explicitly
 
 import system
-import ./src/campus { LoadError, OnDisk, RackFiles }
+import ./src/campus
 import ./src/capital_rules
+import ./src/disk { OnDisk, RackFiles }
 import ./src/label { Width }
+import ./src/load_error { LoadError }
 import ./src/plan { Plan }
 import ./src/plug_plan { PlugPlan, Scope }
 import ./src/plug_rules

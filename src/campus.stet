@@ -2,12 +2,12 @@
 
 part campus/reads
 
-import io
-import printf
 import ./capital_rules
 import ./capitals
+import ./disk { list_files, list_folders, read_file }
 import ./format
 import ./label { Width }
+import ./load_error { LoadError }
 import ./plan { Plan }
 import ./plug_plan { PlugPlan, Scope }
 import ./plug_rules
@@ -17,102 +17,6 @@ import ./reach { Reach }
 import ./rules
 import ./stock { Stock }
 import ./twins { Twins }
-
-// All that the library does outside itself is to read below the campus's folder.
-pub port RackFiles {
-  // Lists the folders directly inside the campus's, in order.
-  folders(campus: Path) reads campus within forever -> ok(List<Text>) | failed(io.Error)
-
-  // Lists the files in a site's folder and its subfolders, in order, by paths such as old/R1.rack.
-  // It leaves out hidden files, hidden folders and links to folders.
-  names(campus: Path, site: Str) reads campus within forever -> ok(List<Text>) | failed(io.Error)
-  contents(campus: Path, site: Str, file: Str) reads campus within forever
-    -> ok(List<u8>) | failed(io.Error)
-}
-
-pub data OnDisk {}
-
-pub OnDisk is RackFiles {
-  fn folders(self, campus: Path) -> RackFiles.folders {
-    entries = io.list(campus) catch e { return :failed(e) }
-    :ok(entries.filter(entry => may_be_folder(campus, entry)).map(entry => entry.name))
-  }
-
-  fn names(self, campus: Path, site: Str) -> RackFiles.names {
-    :ok(files_below("{campus}/{site}") catch e { return :failed(e) })
-  }
-
-  fn contents(self, campus: Path, site: Str, file: Str) -> RackFiles.contents {
-    :ok(io.read("{campus}/{site}/{file}") catch e { return :failed(e) })
-  }
-}
-
-// A link that can't be followed is taken for a folder, so that a site's racks don't look missing.
-// Listing it then says what's wrong.
-fn may_be_folder(campus: Path, entry: io.Entry) -> Bool {
-  if entry.stat.kind is not :link { return entry.stat.kind is :folder }
-  target = io.stat("{campus}/{entry.name}") catch _ { return true }
-  target?.kind is none | some(:folder)
-}
-
-// `io.walk` would drop a file that's listed and then can't be found, and would fail on a hidden one
-// that can't be looked up.
-fn files_below(top: Path) -> List<Text> {
-  var files = List<Text>(), waiting = visible_names(top)
-  while waiting.pop() is some(below) {
-    path = top.inside(below) else panic("a path that's made of listed names is valid")
-    match io.stat_no_follow(path)?.kind {
-      some(:folder) => waiting.append(visible_names(path).map(name => "{below}/{name}"))
-      some(:link) if is_known_folder(path) => {}
-      else => files.push(below)
-    }
-  }
-
-  files.sorted()
-}
-
-// Editors and file managers leave hidden files beside the real ones.
-fn visible_names(folder: Path) -> List<Text> {
-  io.list_names(folder).filter(name => not name.starts_with("."))
-}
-
-// A link that can't be followed is taken for a file, so that a rack isn't left out unnoticed.
-fn is_known_folder(path: Path) -> Bool {
-  stat = io.stat(path) catch _ { return false }
-  stat?.kind is some(:folder)
-}
-
-// Why there's no plan at all.
-pub type LoadError =
-  | unknown_site(name: Text)
-  // A file looks like a rack's, but isn't named NAME.rack.
-  | bad_file_name(site: Text, file: Text)
-  | bad_line(rack.BadLine)
-  | unreadable(path: Text, reason: Text)
-  // The call was canceled, or a read gave no answer.
-  | interrupted
-  // The rack that was picked has no file at the site.
-  | unknown_rack(site: Text, name: Text)
-  // The file at this path below the site's folder is named for a rack that has no file of its own.
-  | stray_file(site: Text, file: Text, rack: Text)
-  // A rack's file has nothing but white space or a byte order mark, as a crash can leave it.
-  | empty_file(site: Text, file: Text)
-
-pub LoadError is Shown {
-  fn text(self) -> Text {
-    match self {
-      :unknown_site(name) => "there's no site named {name}"
-      :bad_file_name(site, file) => "{site}/{printf.replace_control_chars(file)}: a rack's file has to be NAME.rack, with only ASCII letters, digits, - and _ in NAME"
-      :bad_line(bad) => "{bad}"
-      :unreadable(path, reason) => "{printf.replace_control_chars(path)}: {reason}"
-      :interrupted => "reading the rack files was interrupted"
-      :unknown_rack(site, name) => "there's no rack named {name} at site {site}"
-      :stray_file(site, file, name) => "{site}/{printf.replace_control_chars(file)}: this isn't read, since rack {name}'s file belongs at {site}/{name}{rack.extension}"
-      :empty_file(site, file) =>
-        "{site}/{file} is empty: restore it, or give it a comment if the rack has nothing in it yet"
-    }
-  }
-}
 
 pub fn sites(campus: Path) -> List<Name> fails LoadError {
   claim if succeeds {
@@ -337,49 +241,3 @@ fn load_rack(campus: Path, site: Name, file: Str) -> Rack fails LoadError {
 }
 
 fn rack_name(file: Str) -> Name? { Name.of(try file.strip_suffix(rack.extension)) }
-
-// The claims name these three in place of the port's operations, whose calls an export's claim
-// can't see. So each claims to give the port's own answer.
-fn list_folders(campus: Path) -> List<Text> fails LoadError {
-  claim if succeeds {
-    any RackFiles.folders(from) returned :ok(names) { from == campus and names == result }
-  }
-
-  match RackFiles.folders(campus) {
-    :ok(names) => names
-    :failed(e) => fail unreadable(e)
-    :timed_out | :canceled | :malformed => fail :interrupted
-  }
-}
-
-fn list_files(campus: Path, site: Str) -> List<Text> fails LoadError {
-  claim if succeeds {
-    any RackFiles.names(from, listed) returned :ok(names) {
-      from == campus and listed == site and names == result
-    }
-  }
-
-  match RackFiles.names(campus, site) {
-    :ok(names) => names
-    :failed(e) => fail unreadable(e)
-    :timed_out | :canceled | :malformed => fail :interrupted
-  }
-}
-
-fn read_file(campus: Path, site: Str, file: Str) -> List<u8> fails LoadError {
-  claim if succeeds {
-    any RackFiles.contents(from, folder, name) returned :ok(bytes) {
-      from == campus and folder == site and name == file and bytes == result
-    }
-  }
-
-  match RackFiles.contents(campus, site, file) {
-    :ok(bytes) => bytes
-    :failed(e) => fail unreadable(e)
-    :timed_out | :canceled | :malformed => fail :interrupted
-  }
-}
-
-fn unreadable(error: io.Error) -> LoadError {
-  if error.reason is :canceled { :interrupted } else { :unreadable(error.path, "{error.reason}") }
-}

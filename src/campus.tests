@@ -1,9 +1,12 @@
 // Gives loading the answers that a disk seldom does.
 
+import io
+import ./disk { RackFiles }
+
 // Gives good answers to the first `count` reads of a campus whose one site has one rack.
 fn answer_reads(count: Int) {
   if count > 0 { RackFiles.folders.answer_next(:ok(["HQ"])) }
-  if count > 1 { RackFiles.names.answer_next(:ok(["R1.rack"])) }
+  if count > 1 { RackFiles.paths.answer_next(:ok(["R1.rack"])) }
 }
 
 test "a read that gets no answer stops the plan, wherever it comes" {
@@ -11,7 +14,7 @@ test "a read that gets no answer stops the plan, wherever it comes" {
   answer_reads(good_reads)
   match good_reads {
     0 => RackFiles.folders.answer_next(each(:timed_out, :canceled, :malformed))
-    1 => RackFiles.names.answer_next(each(:timed_out, :canceled, :malformed))
+    1 => RackFiles.paths.answer_next(each(:timed_out, :canceled, :malformed))
     else => RackFiles.contents.answer_next(each(:timed_out, :canceled, :malformed))
   }
 
