@@ -6,6 +6,7 @@ must only panic explicitly
 import system
 import ./src/campus
 import ./src/capital_rules
+import ./src/capitals
 import ./src/disk { OnDisk, RackFiles }
 import ./src/label { Width }
 import ./src/load_error { LoadError }
@@ -15,6 +16,7 @@ import ./src/plug_rules
 import ./src/rack { Rack }
 import ./src/rules
 import ./src/stock { LineCount, Stock }
+import ./src/twins { Twins }
 
 // Lists the sites in a campus's folder, in order.
 export fn sites(folder: Str) waits -> List<Text> fails LoadError {
@@ -47,7 +49,8 @@ export fn plan_site(folder: Str, site: Str, width: Width) waits -> Plan fails Lo
     }
   }
 
-  with RackFiles = OnDisk {} { campus.plan_site(system.any_path(folder), site, width) }
+  loaded = with RackFiles = OnDisk {} { campus.load_racks(system.any_path(folder), site) }
+  Plan(loaded.racks, site, width)
 }
 
 // Does what `plan_site` does, but with each label's text and identifier in capitals. A run is
@@ -70,12 +73,11 @@ export fn plan_site_in_capitals(folder: Str, site: Str, width: Width) waits -> P
   // **Only the case differs** from a plan that keeps all of `plan_site`'s rules, apart from the
   // runs whose ends clash.
   claim if succeeds {
-    campus.is_site_in_capitals(system.any_path(folder), result, site, width)
+    is_site_in_capitals(system.any_path(folder), result, site, width)
   }
 
-  with RackFiles = OnDisk {} {
-    campus.plan_site_in_capitals(system.any_path(folder), site, width)
-  }
+  loaded = with RackFiles = OnDisk {} { campus.load_racks(system.any_path(folder), site) }
+  capitals.of_runs(Plan(loaded.racks, site, width), Twins(loaded.racks, loaded.unread))
 }
 
 // Reads the same files as `plan_site`, and returns a pair of labels for each patch cable that has a
@@ -110,9 +112,9 @@ export fn plan_plugs(
     }
   }
 
-  with RackFiles = OnDisk {} {
-    campus.plan_plugs(system.any_path(folder), Scope { site, rack }, Stock { width, lines })
-  }
+  scope = Scope { site, rack }
+  loaded = with RackFiles = OnDisk {} { campus.load_scope(system.any_path(folder), scope) }
+  PlugPlan(loaded.racks, scope, Stock { width, lines })
 }
 
 // Does what `plan_plugs` does, but with each label's lines and identifier in capitals. A cable is
@@ -140,7 +142,7 @@ export fn plan_plugs_in_capitals(
   // **Only the case differs** from a plan that keeps all of `plan_plugs`'s rules, apart from the
   // cables whose labels name a port that clashes.
   claim if succeeds {
-    campus.is_scope_in_capitals(
+    is_scope_in_capitals(
       system.any_path(folder),
       result,
       Scope { site, rack },
@@ -148,11 +150,38 @@ export fn plan_plugs_in_capitals(
     )
   }
 
-  with RackFiles = OnDisk {} {
-    campus.plan_plugs_in_capitals(
-      system.any_path(folder),
-      Scope { site, rack },
-      Stock { width, lines },
-    )
+  scope = Scope { site, rack }
+  loaded = with RackFiles = OnDisk {} { campus.load_scope(system.any_path(folder), scope) }
+  ordinary = PlugPlan(loaded.racks, scope, Stock { width, lines })
+  capitals.of_plugs(ordinary, Twins(loaded.racks, loaded.unread))
+}
+
+// The plan is an ordinary one for the site's files, put in capitals.
+spec fn is_site_in_capitals(folder: Path, plan: Plan, site: Str, width: Int) -> Bool {
+  any racks: List<Rack> {
+    any unread: List<Text> {
+      any ordinary: Plan {
+        campus.are_racks_for(folder, racks, site)
+          and campus.are_unread(folder, unread, racks)
+          and rules.is_plan_for(ordinary, racks, site, width)
+          and (every run in ordinary.runs { rules.ends_agree(run) and rules.fits(run, width) })
+          and capital_rules.is_plan_in_capitals(plan, ordinary, racks, unread)
+      }
+    }
+  }
+}
+
+// The plug plan is an ordinary one for the site's files, put in capitals.
+spec fn is_scope_in_capitals(folder: Path, plan: PlugPlan, scope: Scope, stock: Stock) -> Bool {
+  any racks: List<Rack> {
+    any unread: List<Text> {
+      any ordinary: PlugPlan {
+        campus.are_racks_for(folder, racks, scope.site)
+          and campus.are_unread(folder, unread, racks)
+          and plug_rules.is_plan_for(ordinary, racks, scope, stock)
+          and plug_rules.are_printable(ordinary.pairs, stock)
+          and capital_rules.is_plug_plan_in_capitals(plan, ordinary, racks, unread)
+      }
+    }
   }
 }

@@ -2,21 +2,17 @@
 
 part campus/reads
 
-import ./capital_rules
-import ./capitals
 import ./disk { list_files, list_folders, read_file }
 import ./format
-import ./label { Width }
 import ./load_error { LoadError }
-import ./plan { Plan }
-import ./plug_plan { PlugPlan, Scope }
-import ./plug_rules
+import ./plug_plan { Scope }
 import ./port { Name, Port }
 import ./rack { Rack }
 import ./reach { Reach }
 import ./rules
-import ./stock { Stock }
-import ./twins { Twins }
+
+// The racks that a plan is made from, and the campus's other sites.
+pub data Loaded { racks: List<Rack>, unread: List<Name> }
 
 pub fn sites(campus: Path) -> List<Name> fails LoadError {
   claim if succeeds {
@@ -28,66 +24,8 @@ pub fn sites(campus: Path) -> List<Name> fails LoadError {
   list_folders(campus).filter_map(name => Name.of(name))
 }
 
-pub fn plan_site(campus: Path, site: Str, width: Width) -> Plan fails LoadError {
-  claim if succeeds { rules.has_unique_ids(result.runs) }
-  claim if succeeds {
-    every run in result.runs { rules.ends_agree(run) and rules.fits(run, width) }
-  }
-
-  claim if succeeds {
-    any racks: List<Rack> {
-      are_racks_for(campus, racks, site) and rules.is_plan_for(result, racks, site, width)
-    }
-  }
-
-  racks = load_racks(campus, site).racks
-  Plan(racks, site, width)
-}
-
-pub fn plan_site_in_capitals(campus: Path, site: Str, width: Width) -> Plan fails LoadError {
-  claim if succeeds { rules.has_unique_ids(result.runs) }
-  claim if succeeds {
-    every run in result.runs {
-      capital_rules.run_has_no_lowercase(run) and rules.fits(run, width)
-    }
-  }
-
-  claim if succeeds { is_site_in_capitals(campus, result, site, width) }
-
-  loaded = load_racks(campus, site)
-  capitals.of_runs(Plan(loaded.racks, site, width), Twins(loaded.racks, loaded.unread))
-}
-
-pub fn plan_plugs(campus: Path, scope: Scope, stock: Stock) -> PlugPlan fails LoadError {
-  claim if succeeds { plug_rules.are_printable(result.pairs, stock) }
-  claim if succeeds {
-    any racks: List<Rack> {
-      are_racks_for(campus, racks, scope.site)
-        and plug_rules.is_plan_for(result, racks, scope, stock)
-    }
-  }
-
-  racks = load_scope(campus, scope).racks
-  PlugPlan(racks, scope, stock)
-}
-
-pub fn plan_plugs_in_capitals(campus: Path, scope: Scope, stock: Stock) -> PlugPlan
-    fails LoadError {
-  claim if succeeds { plug_rules.has_unique_ids(result.pairs) }
-  claim if succeeds {
-    every pair in result.pairs {
-      capital_rules.pair_has_no_lowercase(pair) and plug_rules.both_fit(pair, stock)
-    }
-  }
-
-  claim if succeeds { is_scope_in_capitals(campus, result, scope, stock) }
-
-  loaded = load_scope(campus, scope)
-  capitals.of_plugs(PlugPlan(loaded.racks, scope, stock), Twins(loaded.racks, loaded.unread))
-}
-
 // Reads the racks for the scope's site. If a rack was picked, it has to be among them.
-fn load_scope(campus: Path, scope: Scope) -> Loaded fails LoadError {
+pub fn load_scope(campus: Path, scope: Scope) -> Loaded fails LoadError {
   loaded = load_racks(campus, scope.site)
   if scope.rack is some(name)
       and not loaded.racks.any(rack => rack.site == scope.site and rack.name == name) {
@@ -97,11 +35,8 @@ fn load_scope(campus: Path, scope: Scope) -> Loaded fails LoadError {
   loaded
 }
 
-// The racks that a plan is made from, and the campus's other sites.
-data Loaded { racks: List<Rack>, unread: List<Name> }
-
 // Reads the site's racks, and then those of each other site that its runs lead to.
-fn load_racks(campus: Path, site: Str) -> Loaded fails LoadError {
+pub fn load_racks(campus: Path, site: Str) -> Loaded fails LoadError {
   claim if succeeds { are_racks_for(campus, result.racks, site) }
   claim if succeeds { are_unread(campus, result.unread, result.racks) }
 

@@ -18,11 +18,11 @@ test "a read that gets no answer stops the plan, wherever it comes" {
     else => RackFiles.contents.answer_next(each(:timed_out, :canceled, :malformed))
   }
 
-  expect plan_site("campus", "HQ", 40) fails :interrupted
+  expect load_racks("campus", "HQ") fails :interrupted
 }
 
 test "a read that's canceled isn't blamed on the file" {
   answer_reads(2)
   RackFiles.contents.answer_next(:failed(io.Error { path: "campus/HQ/R1.rack", reason: :canceled }))
-  expect plan_site("campus", "HQ", 40) fails :interrupted
+  expect load_racks("campus", "HQ") fails :interrupted
 }

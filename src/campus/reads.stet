@@ -23,36 +23,6 @@ pub spec fn are_unread(campus: Path, unread: [Text], racks: [Rack]) -> Bool {
   }
 }
 
-// The plan is an ordinary one for the site's files, put in capitals.
-pub spec fn is_site_in_capitals(campus: Path, plan: Plan, site: Str, width: Int) -> Bool {
-  any racks: List<Rack> {
-    any unread: List<Text> {
-      any ordinary: Plan {
-        are_racks_for(campus, racks, site)
-          and are_unread(campus, unread, racks)
-          and rules.is_plan_for(ordinary, racks, site, width)
-          and (every run in ordinary.runs { rules.ends_agree(run) and rules.fits(run, width) })
-          and capital_rules.is_plan_in_capitals(plan, ordinary, racks, unread)
-      }
-    }
-  }
-}
-
-// The plug plan is an ordinary one for the site's files, put in capitals.
-pub spec fn is_scope_in_capitals(campus: Path, plan: PlugPlan, scope: Scope, stock: Stock) -> Bool {
-  any racks: List<Rack> {
-    any unread: List<Text> {
-      any ordinary: PlugPlan {
-        are_racks_for(campus, racks, scope.site)
-          and are_unread(campus, unread, racks)
-          and plug_rules.is_plan_for(ordinary, racks, scope, stock)
-          and plug_rules.are_printable(ordinary.pairs, stock)
-          and capital_rules.is_plug_plan_in_capitals(plan, ordinary, racks, unread)
-      }
-    }
-  }
-}
-
 spec fn has_sites_reached(campus: Path, racks: [Rack], site: Str, folders: [Text]) -> Bool {
   cables = rules.cables_in(racks)
   every port: Port {
