@@ -3,6 +3,8 @@
 part campus/reads
 
 import ./disk { list_files, list_folders, read_file }
+import ./file_role
+import ./file_rules
 import ./format
 import ./load_error { LoadError }
 import ./plug_plan { Scope }
@@ -116,63 +118,32 @@ fn load_site(campus: Path, site: Name) -> List<Rack> fails LoadError {
       and every rack in result { was_read(campus, rack) and rack.site == site }
   }
 
-  files = list_files(campus, site)
-  var racks = List<Rack>()
-  for done, file in files {
-    invariant has_each_file(racks, site, files[..done])
-    invariant every each in files[..done] {
-      if looks_like_rack_file(each) { rack_name(each) is not none }
-    }
+  paths = list_files(campus, site)
+  listed = Set.of(paths)
+  var racks = List<Rack>(), first_stray: LoadError? = none
+  for done, path in paths {
+    invariant has_each_file(racks, site, paths[..done])
+    invariant first_stray is not none or has_each_rack_named(paths[..done], paths)
 
-    if looks_like_rack_file(file) { racks.push(load_rack(campus, site, file)) }
+    match file_role.of(path, listed) {
+      :rack(name) => racks.push(load_rack(campus, site, name, path))
+      :misnamed => fail :bad_file_name(site, path)
+      :stray(name) => if first_stray is none { first_stray = :stray_file(site, path, name) }
+      :backup | :other => {}
+    }
   }
 
-  check_strays(site, files)
+  // A stray is named only if nothing is wrong with the rack files themselves.
+  if first_stray is some(error) { fail error }
   racks
 }
 
-// A stray is passed over only as a backup, of a rack whose own file is there too.
-fn check_strays(site: Name, files: [Text]) fails LoadError {
-  // A misnamed file such as R1.RACK isn't a stray, and has been refused already.
-  proved require every file in files {
-    if looks_like_rack_file(file) { rack_name(file) is not none }
-  }
-
-  claim if succeeds { has_each_rack_named(files) }
-
-  listed = Set.of(files)
-  for file in files {
-    if stray_name(file) is some(name) and not listed.has("{name}{rack.extension}") {
-      fail :stray_file(site, file, name)
-    }
-  }
-}
-
-// A name such as R1.RACK counts, so that it's refused and not passed over.
-fn looks_like_rack_file(file: Str) -> Bool {
-  claim if must_be_read(file) { result }
-
-  not file.has('/') and file.lower_ascii().ends_with(rack.extension) and stray_name(file) is none
-}
-
-// Returns the rack that a stray is named for. A stray has more after its NAME.rack, as R1.rack.txt
-// does, or else is in a subfolder.
-fn stray_name(path: Str) -> Name? {
-  (name, rest) = (path.cut_last('/').1 else path).cut('.')
-  (extension, more) = (try rest).cut('.')
-  is_stray = if more is some(text) { not text.is_empty() } else { path.has('/') }
-  if is_stray and extension.equals_no_case_ascii("rack") { Name.of(name) } else { none }
-}
-
-fn load_rack(campus: Path, site: Name, file: Str) -> Rack fails LoadError {
+fn load_rack(campus: Path, site: Name, name: Name, file: Str) -> Rack fails LoadError {
+  proved require file_rules.is_own_file(file, name)
   claim if succeeds { is_file_of(result, site, file) and was_read(campus, result) }
-
-  name = rack_name(file) else fail :bad_file_name(site, file)
 
   // Only a comment can hold anything but ASCII, so its encoding doesn't matter.
   text = read_file(campus, site, file).utf8_lossy()
   if text.is_blank() { fail :empty_file(site, file) }
   rack.parse(text, site, name) catch e { fail :bad_line(e) }
 }
-
-fn rack_name(file: Str) -> Name? { Name.of(try file.strip_suffix(rack.extension)) }

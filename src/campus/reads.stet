@@ -54,46 +54,30 @@ spec fn has_whole_site(campus: Path, racks: [Rack], site: Str) -> Bool {
 
 spec fn leaves_no_rack_out(racks: [Rack], site: Str, files: [Text]) -> Bool {
   opaque
-  has_each_file(racks, site, files) and has_each_rack_named(files)
+  has_each_file(racks, site, files) and has_each_rack_named(files, files)
 }
 
 spec fn has_each_file(racks: [Rack], site: Str, files: [Text]) -> Bool {
   every file in files {
-    if must_be_read(file) {
+    if file_rules.must_be_read(file) {
       any rack in racks { is_file_of(rack, site, file) }
     }
   }
 }
 
-// A name such as R1.rack.rack ends as a rack's file does, and yet is a stray's.
-spec fn must_be_read(file: Str) -> Bool {
-  opaque
-  file.ends_with(".rack") and not file.has('/') and every name: Name {
-    if is_named_for(file, name) { file == name.bytes + ".rack" }
-  }
-}
-
-// Each rack that one of the files is named for, in whichever folder, has its own file among them.
-spec fn has_each_rack_named(files: [Text]) -> Bool {
+// Each rack that one of the files is named for, in whichever folder, has its own file in the
+// listing.
+spec fn has_each_rack_named(files: [Text], listing: [Text]) -> Bool {
   opaque
   every file in files {
     every name: Name {
-      if is_named_for(file, name) {
-        any own in files { own == name.bytes + ".rack" }
+      if file_rules.is_named_for(file, name) {
+        any own in listing { file_rules.is_own_file(own, name) }
       }
     }
   }
 }
 
-// The path's last part is NAME.rack, or that and a dot and more, with `.rack` in either case.
-spec fn is_named_for(path: Str, name: Str) -> Bool {
-  file = path.cut_last('/').1 else path
-  file.cut('.') is (stem, some(rest))
-    and stem == name
-    and rest.cut('.').0.equals_no_case_ascii("rack")
-    and rest.cut('.').1 != ""
-}
-
 spec fn is_file_of(rack: Rack, site: Str, file: Str) -> Bool {
-  site == rack.site and file == rack.name.bytes + ".rack"
+  site == rack.site and file_rules.is_own_file(file, rack.name)
 }
