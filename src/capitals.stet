@@ -7,13 +7,19 @@ import ./plan { Plan, Run }
 import ./plug { PlugLabel }
 import ./plug_plan { PlugPair, PlugPlan }
 import ./plug_rules
+import ./port { Port }
 import ./rules
 import ./twins { Twins, capitalize }
 
 // Withholds the labels of a run if either of its ends would read the same as another port.
 pub fn of_runs(take ordinary: Plan, twins: Twins) -> Plan {
   proved require rules.has_unique_ids(ordinary.runs)
-  proved require every run in ordinary.runs { rules.ends_agree(run) }
+  proved require every run in ordinary.runs {
+    rules.ends_agree(run)
+      and rules.has_port(twins.racks, run.first.own)
+      and rules.has_port(twins.racks, run.last.own)
+  }
+
   claim capital_rules.is_plan_in_capitals(result, old ordinary, twins.racks, twins.unread)
   claim rules.has_unique_ids(result.runs)
 
@@ -29,7 +35,7 @@ pub fn of_runs(take ordinary: Plan, twins: Twins) -> Plan {
     )
     invariant rules.has_unique_ids(plan.runs)
     invariant every each in plan.runs {
-      twins.allows(each.first.own) and twins.allows(each.last.own)
+      may_be_named(each.first.own, twins) and may_be_named(each.last.own, twins)
     }
 
     if twins.first_clash([run.first.own, run.last.own]) is some(clash) {
@@ -53,6 +59,8 @@ pub fn of_plugs(take ordinary: PlugPlan, twins: Twins) -> PlugPlan {
   proved require every pair in ordinary.pairs {
     pair.first.id == rules.address(pair.first.plug.own)
       and pair.last.id == rules.address(pair.first.plug.other)
+      and rules.has_port(twins.racks, pair.first.plug.own)
+      and rules.has_port(twins.racks, pair.first.plug.other)
   }
 
   claim capital_rules.is_plug_plan_in_capitals(result, old ordinary, twins.racks, twins.unread)
@@ -70,7 +78,7 @@ pub fn of_plugs(take ordinary: PlugPlan, twins: Twins) -> PlugPlan {
     )
     invariant plug_rules.has_unique_ids(plan.pairs)
     invariant every each in plan.pairs {
-      twins.allows(each.first.plug.own) and twins.allows(each.first.plug.other)
+      may_be_named(each.first.plug.own, twins) and may_be_named(each.first.plug.other, twins)
     }
 
     plug = pair.first.plug
@@ -87,4 +95,10 @@ pub fn of_plugs(take ordinary: PlugPlan, twins: Twins) -> PlugPlan {
 
 fn of_plug_label(label: PlugLabel) -> PlugLabel {
   PlugLabel { ..label, id: capitalize(label.id), lines: label.lines.map(line => capitalize(line)) }
+}
+
+// Of the ports that read the same, at most one may be named, which keeps the identifiers unique.
+spec fn may_be_named(port: Port, twins: Twins) -> Bool {
+  rules.has_port(twins.racks, port)
+    and capital_rules.is_unmistakable(port, twins.racks, twins.unread)
 }

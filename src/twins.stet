@@ -1,7 +1,9 @@
 // Finds the ports that couldn't be told apart if they were printed in capitals.
 
+part twins/proofs
+
 import ./capital_rules { id_in_capitals, in_capitals }
-import ./port { Port }
+import ./port { Name, Port, PortNumber }
 import ./rack { Rack }
 import ./rules
 
@@ -24,7 +26,7 @@ pub Clash is Shown {
 
 // The panels and the unread sites, by how they read in capitals.
 pub type Twins {
-  panels: Spellings,
+  panels: PanelIndex,
   unread_sites: Map<Text, Text>,
   pub readonly racks: ProofOnly<List<Rack>>,
   pub readonly unread: ProofOnly<List<Text>>,
@@ -36,25 +38,38 @@ pub type Twins {
   }
   claim every key, site in @unread_sites { @unread.has(site) and key == in_capitals(site) }
 
-// The two largest panels that read each way, each as its last port. They're enough to name a twin
-// for every port that has one, however many ports there are.
-type Spellings { first: Map<Text, Port> = Map(), second: Map<Text, Port> = Map() }
+// The panels, by their addresses in capitals, such as HQ.R1.A.
+type PanelIndex { by_capitals: Map<Text, Lookalikes> = Map() }
+
+// The two largest of the panels that read the same. They're enough to name a twin for every port
+// that has one, however many panels and ports there are.
+type Lookalikes { largest: Panel, next_largest: Panel? = none }
+
+type Panel { site: Name, rack: Name, name: Name, size: PortNumber }
+
+fn Panel.is_panel_of(self, port: Port) -> Bool {
+  @site == port.site and @rack == port.rack and @name == port.panel
+}
+
+fn Panel.is_same_as(self, other: Panel) -> Bool {
+  @site == other.site and @rack == other.rack and @name == other.name
+}
 
 pub fn Twins.new(racks: [Rack], unread: [Text]) -> Twins {
   claim identical(result.racks, racks) and result.unread == unread
 
-  var panels = Spellings {}
+  var panels = PanelIndex {}
   for done, rack in racks {
     invariant panels.are_in(racks)
 
-    for panel, size in rack.panels {
+    for name, size in rack.panels {
       invariant every i in 0..done { panels.has_panels_of(racks[i]) }
-      invariant every name, number in rack.panels {
-        _rest.has(name)
-          or panels.has(Port { site: rack.site, rack: rack.name, panel: name, number })
+      invariant every each, ports in rack.panels {
+        _rest.has(each)
+          or panels.covers(Panel { site: rack.site, rack: rack.name, name: each, size: ports })
       }
 
-      panels.add(Port { site: rack.site, rack: rack.name, panel, number: size }, proof_only(racks))
+      panels.add(Panel { site: rack.site, rack: rack.name, name, size }, proof_only(racks))
     }
   }
 
@@ -72,33 +87,49 @@ pub fn capitalize(text: Str) -> Text {
   text.upper_ascii()
 }
 
-// Returns the same text for the ports of all the panels that read the same in capitals.
-fn spelling(port: Port) -> Text { capitalize(Port { ..port, number: 1 }.id()) }
+fn panel_in_capitals(site: Name, rack: Name, panel: Name) -> Text {
+  claim result == key_of(site, rack, panel)
 
-fn share_panel(a: Port, b: Port) -> Bool {
-  a.site == b.site and a.rack == b.rack and a.panel == b.panel
+  capitalize("{site}.{rack}.{panel}")
 }
 
-// Takes in the panel that ends with this port.
-fn Spellings.add(edit self, last: Port, racks: ProofOnly<List<Rack>>) {
-  proved require @are_in(racks) and rules.has_port(racks, last)
-  claim @are_in(racks) and @has(last)
-  claim every other: Port {
-    if (old self).has(other) { @has(other) }
+fn PanelIndex.add(edit self, panel: Panel, racks: ProofOnly<List<Rack>>) {
+  proved require @are_in(racks) and panel.is_in(racks)
+  claim @are_in(racks) and @covers(panel)
+  claim every other: Panel {
+    if (old self).covers(other) { @covers(other) }
   }
 
-  key = spelling(last)
-  edit first = @first.get_or_insert(key, last)
-  smaller = if last.number > first.number { replace(edit first, last) } else { copy last }
-  if share_panel(first, smaller) { return }
-  if @second.get(key) is some(second) and second.number > smaller.number { return }
-  @second[key] = smaller
+  key = panel_in_capitals(panel.site, panel.rack, panel.name)
+  if edit @by_capitals.get(key) is some(lookalikes) {
+    lookalikes.add(panel)
+  } else {
+    @by_capitals[key] = Lookalikes { largest: panel }
+  }
+}
+
+fn Lookalikes.add(edit self, panel: Panel) {
+  smaller = if panel.size > @largest.size { replace(edit @largest, panel) } else { copy panel }
+
+  // A panel that's given twice isn't its own twin.
+  if smaller.is_same_as(@largest) { return }
+  if @next_largest is some(next) and next.size > smaller.size { return }
+  @next_largest = smaller
+}
+
+// Returns another port that reads the same, on the largest panel that has one.
+fn PanelIndex.twin_of(self, port: Port) -> Port? {
+  Lookalikes { largest, next_largest } =
+    try @by_capitals.get(panel_in_capitals(port.site, port.rack, port.panel))
+  other = if largest.is_panel_of(port) { try next_largest } else { largest }
+  if port.number > other.size { return none }
+  Port { site: other.site, rack: other.rack, panel: other.name, number: port.number }
 }
 
 // Returns why the ports on a label can't all be named in capitals, or none if they can.
 pub fn Twins.first_clash(self, ports: [Port]) -> Clash? {
   claim match result {
-    none => every port in ports { @allows(port) }
+    none => every port in ports { capital_rules.is_unmistakable(port, @racks, @unread) }
     some(clash) => any port in ports { capital_rules.is_clash_of(clash, port, @racks, @unread) }
   }
 
@@ -109,71 +140,19 @@ pub fn Twins.first_clash(self, ports: [Port]) -> Clash? {
   none
 }
 
+// The port itself needn't be in the racks.
 fn Twins.clash(self, port: Port) -> Clash? {
   claim match result {
-    none => @allows(port)
+    none => capital_rules.is_unmistakable(port, @racks, @unread)
     some(clash) => capital_rules.is_clash_of(clash, port, @racks, @unread)
   }
 
-  key = spelling(port)
-  first = match @panels.first.get(key) {
-    some(last) if port.number <= last.number => last
-    else => panic("a port on a label is there")
+  if @panels.twin_of(port) is some(twin) {
+    proof ids_match_by_panel_and_number(twin, port)
+    return :ports(port, twin)
   }
 
-  rival = if share_panel(first, port) { @panels.second.get(key) } else { first }
-  if rival is some(last) and port.number <= last.number {
-    return :ports(port, Port { ..last, number: port.number })
-  }
-
-  prove every twin: Port {
-    if rules.has_port(@racks, twin) and twin != port {
-      id_in_capitals(twin) != id_in_capitals(port)
-    }
-  } by {
-    ids_match_by_panel_and_number(twin, port)
-    prove every rack in @racks {
-      if rules.is_rack_of(rack, twin) and rack.panels.get(twin.panel) is some(size) {
-        @panels.has(Port { ..twin, number: size })
-      }
-    }
-  }
-
-  :sites(port.site, try @unread_sites.get(capitalize(port.site)))
-}
-
-// The port may be named in capitals. Of those that read the same, at most one may.
-pub spec fn Twins.allows(self, port: Port) -> Bool {
-  rules.has_port(@racks, port) and capital_rules.is_unmistakable(port, @racks, @unread)
-}
-
-spec fn spelled(port: Port) -> List<u8> { id_in_capitals(Port { ..port, number: 1 }) }
-
-proof fn ids_match_by_panel_and_number(a: Port, b: Port) {
-  claim (id_in_capitals(a) == id_in_capitals(b))
-    == (spelled(a) == spelled(b) and a.number == b.number)
-}
-
-spec fn Spellings.are_in(self, racks: [Rack]) -> Bool {
-  (every key, last in @first { key == spelled(last) and rules.has_port(racks, last) })
-    and every key, last in @second {
-      key == spelled(last)
-        and rules.has_port(racks, last)
-        and @first.get(key) is some(first)
-        and not share_panel(first, last)
-        and last.number <= first.number
-    }
-}
-
-// The port is on the first panel of its spelling, or the second is large enough to have its number.
-spec fn Spellings.has(self, port: Port) -> Bool {
-  (any key, last in @first {
-    key == spelled(port) and share_panel(last, port) and port.number <= last.number
-  }) or any key, last in @second { key == spelled(port) and port.number <= last.number }
-}
-
-spec fn Spellings.has_panels_of(self, rack: Rack) -> Bool {
-  every port: Port {
-    if rules.is_rack_of(rack, port) and rack.panels.get(port.panel) == port.number { @has(port) }
-  }
+  proof has_no_twin(@panels, @racks, port)
+  if @unread_sites.get(capitalize(port.site)) is some(twin) { return :sites(port.site, twin) }
+  none
 }

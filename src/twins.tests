@@ -7,37 +7,47 @@ fn Twins.message_for(self, address: Str) -> Text? {
   @clash(port.parse(address, "HQ", "R1") else panic("it's a valid address")).map(it => "{it}")
 }
 
-test "two cabled ports whose panels differ only in case each clash with the other" {
-  twins =
-    Twins([rack_at("HQ", "R1", "{panels}; patch A.1 A.2; {each("patch", "trunk")} a.3 a.1")], [])
-  expect twins.message_for("A.1") == "HQ.R1.A.1 would read the same as HQ.R1.a.1"
-  expect twins.message_for("a.1") == "HQ.R1.a.1 would read the same as HQ.R1.A.1"
+test "two ports whose panels differ only in case each clash with the other" {
+  twins = Twins([rack_at("HQ", "R1", panels)], [])
+  for number in 1..=4 {
+    (upper, lower) = ("HQ.R1.A.{number}", "HQ.R1.a.{number}")
+    expect twins.message_for(upper) == "{upper} would read the same as {lower}"
+    expect twins.message_for(lower) == "{lower} would read the same as {upper}"
+  }
 }
 
 test "two ports clash if their racks or sites differ only in case" {
   (site, name) = each(("HQ", "r1"), ("hq", "R1"), ("Hq", "r1"))
-  twins =
-    Twins([rack_at("HQ", "R1", "{panels}; patch A.9 A.10"), rack_at(site, name, "panel A 9")], [])
+  twins = Twins([rack_at("HQ", "R1", panels), rack_at(site, name, "panel A 9")], [])
   expect twins.message_for("A.9") == "HQ.R1.A.9 would read the same as {site}.{name}.A.9"
   expect twins.message_for("A.10") is none
 }
 
-test "a port clashes with one that has no cable, but not with itself" {
-  twins = Twins([rack_at("HQ", "R1", "{panels}; patch A.5 a.2; patch a.2 A.5; trunk A.5 A.4")], [])
-  expect twins.message_for("a.2") == "HQ.R1.a.2 would read the same as HQ.R1.A.2"
-  expect twins.message_for("A.4") == "HQ.R1.A.4 would read the same as HQ.R1.a.4"
-  expect twins.message_for("A.5") is none
+test "a port doesn't clash with itself, or with a number that the other panel doesn't reach" {
+  racks = List.filled(each(1, 2), rack_at("HQ", "R1", panels))
+  expect Twins(racks, []).message_for("A.5") is none
 }
 
-test "a port doesn't clash with one that isn't there" {
+test "a port doesn't clash with one that only a mistyped cable names" {
   typo = each("a.9", "r1.A.9", "hq.R1.A.9")
-  twins =
-    Twins([rack_at("HQ", "R1", "{panels}; patch A.1 {typo}; patch A.9 A.10; patch {typo} A.2")], [])
+  twins = Twins([rack_at("HQ", "R1", "{panels}; patch A.1 {typo}")], [])
   expect twins.message_for("A.9") is none
 }
 
+test "a port that isn't there clashes only if it reads the same as one that is" {
+  twins = Twins([rack_at("HQ", "R1", panels)], [])
+  expect twins.message_for("a.9") == "HQ.R1.a.9 would read the same as HQ.R1.A.9"
+  expect twins.message_for(each("A.25", "a.25", "B.1", "R2.A.1")) is none
+}
+
+test "among panels of one size, the twin is on the first, and the first's twin is on the last" {
+  twins = Twins([rack_at("HQ", "R1", "panel ab 4; panel aB 4; panel Ab 4")], [])
+  expect twins.message_for("aB.1") == "HQ.R1.aB.1 would read the same as HQ.R1.ab.1"
+  expect twins.message_for("ab.1") == "HQ.R1.ab.1 would read the same as HQ.R1.Ab.1"
+}
+
 test "a site that wasn't read could have any port" {
-  racks = [rack_at("HQ", "R1", "{panels}; patch A.5 A.6")]
+  racks = [rack_at("HQ", "R1", panels)]
   expect Twins(racks, ["LAB", "hq"]).message_for("A.5") == "site HQ would read the same as site hq"
   expect Twins(racks, ["LAB", "lab"]).message_for("A.5") is none
 }
