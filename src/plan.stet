@@ -3,9 +3,11 @@
 part plan/proofs, plan/good_runs
 
 import ./circuit { Circuit }
+import ./inventory { Inventory }
 import ./label { Label, Width }
+import ./mistakes
 import ./port { Port }
-import ./problem { Inventory, Problem }
+import ./problem { Problem }
 import ./rack { Cable, Kind, Rack }
 import ./rules
 
@@ -61,7 +63,7 @@ fn Plan.add(edit self, circuit: Circuit, inventory: Inventory, width: Width) {
   claim @accounts_for(circuit, inventory.racks)
   claim @extends(old self, circuit.ports)
 
-  problems = problem.find(circuit, inventory)
+  problems = mistakes.find(circuit, inventory)
   if not problems.is_empty() {
     @refuse(circuit, problems)
     proof refusal_is_sound(old self, self, circuit, problems, inventory.racks, width)

@@ -3,10 +3,12 @@
 part plug_plan/proofs
 
 import ./circuit { Circuit }
+import ./inventory { Inventory }
+import ./mistakes
 import ./plug { Plug, PlugLabel }
 import ./plug_rules
 import ./port { Port }
-import ./problem { Inventory, Problem }
+import ./problem { Problem }
 import ./rack { Cable, Kind, Rack }
 import ./rules
 import ./stock { Stock, least_width }
@@ -98,7 +100,7 @@ fn Survey.add(edit self, circuit: Circuit, inventory: Inventory, scope: Scope) {
 
   if not circuit.ports.any(port => scope.has(port)) { return }
 
-  problems = problem.find(circuit, inventory)
+  problems = mistakes.find(circuit, inventory)
   if problems.is_empty() {
     plugs = lesser_plugs(circuit, inventory.racks)
     asked_for = plugs.filter(plug => scope.has(plug.own) or scope.has(plug.other))

@@ -51,7 +51,7 @@ spec fn Plan.lists(self, port: Port) -> Bool {
 
 // The plan has all that it has to say of the circuit.
 spec fn Plan.accounts_for(self, circuit: Circuit, racks: [Rack]) -> Bool {
-  problem.are_all_reported(@problems, circuit, racks) and every cable in circuit.cables {
+  mistakes.are_all_reported(@problems, circuit, racks) and every cable in circuit.cables {
     if cable.kind is :patch or not rules.is_confirmed(racks, cable) {
       every port in circuit.ports { @lists(port) }
     }

@@ -1,18 +1,12 @@
-// The terms and lemmas that only the proofs of finding problems use.
+// The terms and lemmas that only the proofs of finding mistakes use.
 
-part of problem
+part of mistakes
 
-spec fn Inventory.has(self, port: Port) -> Bool {
-  @panels.get((port.site, port.rack)) is some(panels)
-    and panels.get(port.panel) is some(size)
-    and port.number <= size
-}
-
-spec fn Inventory.has_both_ports(self, cable: Cable) -> Bool {
-  @has(cable.from)
-    and @has(cable.to)
-    and rules.has_port(@racks, cable.from)
-    and rules.has_port(@racks, cable.to)
+spec fn has_both_ports(inventory: Inventory, cable: Cable) -> Bool {
+  inventory.has(cable.from)
+    and inventory.has(cable.to)
+    and rules.has_port(inventory.racks, cable.from)
+    and rules.has_port(inventory.racks, cable.to)
 }
 
 spec fn is_listed_at_both(cables: [Cable], cable: Cable) -> Bool {
