@@ -40,7 +40,7 @@ pub spec fn is_clash_of(clash: Clash, port: Port, racks: [Rack], unread: [Text])
   }
 }
 
-pub spec fn has_no_lowercase(text: [u8]) -> Bool {
+spec fn has_no_lowercase(text: [u8]) -> Bool {
   every c in text { not ('a' <= c <= 'z') }
 }
 
@@ -51,7 +51,7 @@ spec fn is_label_in_capitals(label: Label, ordinary: Label) -> Bool {
     and label.far == ordinary.far
 }
 
-pub spec fn is_run_in_capitals(run: Run, ordinary: Run) -> Bool {
+spec fn is_run_in_capitals(run: Run, ordinary: Run) -> Bool {
   is_label_in_capitals(run.first, ordinary.first)
     and is_label_in_capitals(run.last, ordinary.last)
     and run.ports == ordinary.ports
@@ -65,7 +65,7 @@ pub spec fn run_has_no_lowercase(run: Run) -> Bool {
 }
 
 // The problem is for this run, and gives a real clash of one of its ends.
-pub spec fn withholds_run(problem: Problem, run: Run, racks: [Rack], unread: [Text]) -> Bool {
+spec fn withholds_run(problem: Problem, run: Run, racks: [Rack], unread: [Text]) -> Bool {
   problem is :same_in_capitals(first, last, clash)
     and first == run.first.own
     and last == run.last.own
@@ -106,7 +106,7 @@ spec fn is_plug_label_in_capitals(label: PlugLabel, ordinary: PlugLabel) -> Bool
     and every i, line in label.lines { line == in_capitals(ordinary.lines[i]) }
 }
 
-pub spec fn is_pair_in_capitals(pair: PlugPair, ordinary: PlugPair) -> Bool {
+spec fn is_pair_in_capitals(pair: PlugPair, ordinary: PlugPair) -> Bool {
   is_plug_label_in_capitals(pair.first, ordinary.first)
     and is_plug_label_in_capitals(pair.last, ordinary.last)
 }
@@ -123,7 +123,7 @@ spec fn names(plug: Plug, port: Port) -> Bool {
 }
 
 // The problem is for this plug's cable, and gives a real clash of a port that its labels name.
-pub spec fn withholds_cable(problem: Problem, plug: Plug, racks: [Rack], unread: [Text]) -> Bool {
+spec fn withholds_cable(problem: Problem, plug: Plug, racks: [Rack], unread: [Text]) -> Bool {
   problem is :same_in_capitals(first, last, clash)
     and first == plug.own
     and last == plug.other

@@ -100,7 +100,7 @@ pub spec fn Shape.is_true_of(self, cables: [Cable], ports: [Port]) -> Bool {
   }
 }
 
-pub spec fn are_apart(circuits: [Circuit]) -> Bool {
+spec fn are_apart(circuits: [Circuit]) -> Bool {
   every j in 0..circuits.size {
     every i in 0..j {
       every port in circuits[i].ports { not circuits[j].ports.has(port) }

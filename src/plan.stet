@@ -32,7 +32,6 @@ pub fn Plan.new(racks: [Rack], site: Str, width: Width) -> Plan {
   claim every run in result.runs { rules.ends_agree(run) and rules.fits(run, width) }
   claim rules.has_unique_ids(result.runs)
   claim rules.is_plan_for(result, racks, site, width)
-  claim rules.lists_ports_without_racks(racks, site, result.unlabeled)
 
   inventory = Inventory(racks)
   var plan = Plan {}
@@ -49,7 +48,7 @@ pub fn Plan.new(racks: [Rack], site: Str, width: Width) -> Plan {
     plan.add(each, inventory, width)
   }
 
-  proof ids_differ(plan.runs)
+  proof ids_differ(plan, racks, width)
   proof nothing_is_left_out(plan, circuits, racks, site, width)
   proof good_runs_are_labeled(plan, racks, site, width)
   plan

@@ -44,7 +44,7 @@ pub spec fn laid_out(parts: [List<u8>], width: Int) -> List<List<u8>> {
   }
 }
 
-pub spec fn fits(lines: [List<u8>], width: Int, most_lines: Int) -> Bool {
+spec fn fits(lines: [List<u8>], width: Int, most_lines: Int) -> Bool {
   lines.size <= most_lines and every line in lines { line.size <= width }
 }
 
@@ -59,7 +59,7 @@ pub spec fn is_least_width(needed: Int, first: [List<u8>], last: [List<u8>], lin
   }
 }
 
-pub spec fn short_address(port: Port, own: Port) -> List<u8> {
+spec fn short_address(port: Port, own: Port) -> List<u8> {
   site: List<u8> = if port.site == own.site { [] } else { port.site.bytes + "." }
   rack: List<u8> = if port.site == own.site and port.rack == own.rack {
     []
@@ -71,7 +71,7 @@ pub spec fn short_address(port: Port, own: Port) -> List<u8> {
 }
 
 // What the label says at `own`, on a run that goes through these ports in this order.
-pub spec fn parts_for(behind: Port, own: Port, other: Port, beyond: Port) -> List<List<u8>> {
+spec fn parts_for(behind: Port, own: Port, other: Port, beyond: Port) -> List<List<u8>> {
   named: List<List<u8>> = [rules.address(own), ">".bytes + short_address(other, own)]
   ahead: List<List<u8>> = if beyond == other {
     []
@@ -93,7 +93,7 @@ pub spec fn is_worded(label: PlugLabel, width: Int) -> Bool {
 }
 
 // The ports begin at `first`, go from `a` straight to `b` on the way, and finish at `last`.
-pub spec fn goes_by(ports: [Port], first: Port, a: Port, b: Port, last: Port) -> Bool {
+spec fn goes_by(ports: [Port], first: Port, a: Port, b: Port, last: Port) -> Bool {
   any i in 1..ports.size {
     ports[0] == first and ports[i - 1] == a and ports[i] == b and ports[ports.size - 1] == last
   }
@@ -106,7 +106,7 @@ pub spec fn is_along(plug: Plug, ports: [Port]) -> Bool {
 }
 
 // These ports are a whole run, listed once each from end to end, and nothing is wrong with it.
-pub spec fn is_sound_run(racks: [Rack], ports: [Port]) -> Bool {
+spec fn is_sound_run(racks: [Rack], ports: [Port]) -> Bool {
   rules.is_whole_run(rules.cables_in(racks), ports)
     and rules.has_no_repeats(ports)
     and rules.has_confirmed_cables(racks, ports)
@@ -172,7 +172,7 @@ pub spec fn has_pair_for(pairs: [PlugPair], a: Port, b: Port) -> Bool {
 }
 
 // Each patch cable that's asked for has a pair, or both its ports are listed as unlabeled.
-pub spec fn passes_nothing_over(cables: [Cable], scope: Scope, plan: PlugPlan) -> Bool {
+spec fn passes_nothing_over(cables: [Cable], scope: Scope, plan: PlugPlan) -> Bool {
   every cable in cables {
     if cable.kind is :patch and is_asked_for(scope, cable.from, cable.to) {
       has_pair_for(plan.pairs, cable.from, cable.to)
@@ -183,7 +183,7 @@ pub spec fn passes_nothing_over(cables: [Cable], scope: Scope, plan: PlugPlan) -
 
 // A cable that doesn't fit accounts for just its own two ports, and a mistake for all that are
 // connected to it.
-pub spec fn explains(cables: [Cable], problem: Problem, port: Port) -> Bool {
+spec fn explains(cables: [Cable], problem: Problem, port: Port) -> Bool {
   if problem is :stock_too_small(first, last, _) { return port == first or port == last }
   any named: Port {
     rules.is_about(problem, named) and rules.are_connected(cables, port, named)
@@ -210,7 +210,7 @@ pub spec fn reports_every_fork(cables: [Cable], scope: Scope, problems: [Problem
 
 // The labels for the plug's cable don't both fit the stock, and this is the least width that would
 // do.
-pub spec fn needs_width(plug: Plug, stock: Stock, needed: Int) -> Bool {
+spec fn needs_width(plug: Plug, stock: Stock, needed: Int) -> Bool {
   opaque
   own = parts_of(plug)
   other = parts_for(plug.end_beyond, plug.other, plug.own, plug.end_behind)

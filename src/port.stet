@@ -1,6 +1,7 @@
 // The address of a port on the campus, which is also the identifier on its label.
 
 import ./format
+import ./rules
 
 // The name of a site, a rack or a panel. It's ASCII, so that each byte takes one place on a label,
 // and it has no dot, so that an identifier can only be read one way.
@@ -51,5 +52,14 @@ fn from_parts(site: Str, rack: Str, panel: Str, number: Str) -> Port? {
 
 pub fn parse_number(text: Str) -> PortNumber? { PortNumber.of(try text.bytes.parse_digits(10)) }
 
-// **Unique.** Different ports have different identifiers, whichever sites they're at.
-pub proof fn ids_are_unique(a: Port, b: Port) { claim (a.id() == b.id()) == (a == b) }
+// **Unique.** Different ports have different identifiers, whichever sites they're at. That holds of
+// `Port.id`, and of the claims' own term for it.
+pub proof fn ids_are_unique() {
+  claim every a: Port {
+    every b: Port { (a.id() == b.id()) == (a == b) }
+  }
+
+  claim every a: Port {
+    every b: Port { (rules.address(a) == rules.address(b)) == (a == b) }
+  }
+}

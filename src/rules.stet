@@ -18,6 +18,7 @@ pub spec fn is_plan_for(plan: Plan, racks: [Rack], site: Str, width: Int) -> Boo
     and reports_every_fork(cables, site, plan.problems)
     and reports_every_loop(cables, site, plan.problems)
     and reports_every_missing_rack(racks, site, plan.problems)
+    and lists_ports_without_racks(racks, site, plan.unlabeled)
     and every problem in plan.problems { is_true(problem, racks, width) }
 }
 
@@ -174,7 +175,7 @@ pub spec fn is_labeled_end_to_end(cables: [Cable], run: Run) -> Bool {
     and run.last.own == run.ports[run.ports.size - 1]
 }
 
-pub spec fn has_id(run: Run, id: [u8]) -> Bool { run.first.id == id or run.last.id == id }
+spec fn has_id(run: Run, id: [u8]) -> Bool { run.first.id == id or run.last.id == id }
 
 pub spec fn has_unique_ids(runs: [Run]) -> Bool {
   every j, run in runs {
@@ -213,7 +214,7 @@ pub spec fn reports_every_loop(cables: [Cable], site: Str, problems: [Problem]) 
   }
 }
 
-pub spec fn reports_no_rack(problems: [Problem], port: Port, line: Line) -> Bool {
+spec fn reports_no_rack(problems: [Problem], port: Port, line: Line) -> Bool {
   any problem in problems {
     problem is :missing_rack(named, at)
       and named.site == port.site
@@ -250,7 +251,7 @@ pub spec fn has_confirmed_cables(racks: [Rack], ports: [Port]) -> Bool {
   }
 }
 
-pub spec fn label_size(a: Port, b: Port) -> Int { address(a).size + 1 + address(b).size }
+spec fn label_size(a: Port, b: Port) -> Int { address(a).size + 1 + address(b).size }
 
 spec fn names(cables: [Cable], line: Line, port: Port) -> Bool {
   any cable in cables { cable.line == line and touches(cable, port) }
@@ -348,7 +349,8 @@ pub spec fn labels_every_good_run(racks: [Rack], site: Str, width: Int, runs: [R
   }
 }
 
-// A port that the site's cables lead to is listed as unlabeled if its rack isn't there.
+// A port that the site's cables lead to is listed as unlabeled if its rack isn't there. This covers
+// one on a spare trunk too, which `passes_nothing_over` doesn't.
 pub spec fn lists_ports_without_racks(racks: [Rack], site: Str, unlabeled: [Port]) -> Bool {
   every port: Port {
     if has_cable(cables_in(racks), port) and is_reached(cables_in(racks), site, port) {

@@ -2,36 +2,21 @@
 
 part of plan
 
-spec fn is_labeled(run: Run) -> Bool {
-  rules.ends_agree(run)
-    and run.ports.size > 0
-    and run.first.own == run.ports[0]
-    and run.last.own == run.ports[run.ports.size - 1]
-}
+proof fn ids_differ(plan: Plan, racks: [Rack], width: Int) {
+  require plan.is_sound(racks, width)
+  claim rules.has_unique_ids(plan.runs)
 
-proof fn ids_differ(runs: [Run]) {
-  require every run in runs { is_labeled(run) and run.first.own != run.last.own }
-  require every j, run in runs {
-    every i in 0..j {
-      every port in runs[i].ports { not run.ports.has(port) }
-    }
-  }
-
-  claim rules.has_unique_ids(runs)
-  prove every a: Port {
-    every b: Port {
-      if rules.address(a) == rules.address(b) { a == b }
-    }
-  }
+  // No two labels are for one port, and no two ports have one identifier.
+  port.ids_are_unique()
 }
 
 // Each thing that's in the plan belongs there.
 spec fn Plan.is_sound(self, racks: [Rack], width: Int) -> Bool {
   cables = rules.cables_in(racks)
   (every run in @runs {
-    is_labeled(run)
+    rules.ends_agree(run)
       and rules.fits(run, width)
-      and rules.is_whole_run(cables, run.ports)
+      and rules.is_labeled_end_to_end(cables, run)
       and rules.has_confirmed_cables(racks, run.ports)
   })
     and (every problem in @problems { rules.is_true(problem, racks, width) })
@@ -168,7 +153,8 @@ proof fn run_is_sound(
 ) {
   require before.is_sound(racks, width), circuit.is_true_of(rules.cables_in(racks))
   require every port in circuit.ports { not before.lists(port) }
-  require circuit.shape == :straight(run.ports), is_labeled(run), rules.fits(run, width)
+  require circuit.shape == :straight(run.ports), rules.ends_agree(run), rules.fits(run, width)
+  require rules.is_labeled_end_to_end(rules.cables_in(racks), run)
   require rules.has_confirmed_cables(racks, circuit.ports), after.runs == before.runs + [run]
   require after.problems == before.problems, after.unlabeled == before.unlabeled
   claim after.is_sound(racks, width) and after.extends(before, circuit.ports)

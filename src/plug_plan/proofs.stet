@@ -188,9 +188,6 @@ proof fn ids_differ(pairs: [PlugPair], stock: Stock) {
   require pairs_are_apart(pairs), every pair in pairs { plug_rules.plugs_agree(pair, stock.width) }
   claim plug_rules.has_unique_ids(pairs)
 
-  prove every a: Port {
-    every b: Port {
-      if rules.address(a) == rules.address(b) { a == b }
-    }
-  }
+  // No two labels are for one port, and no two ports have one identifier.
+  port.ids_are_unique()
 }
