@@ -56,10 +56,5 @@ proof fn has_no_twin(panels: PanelIndex, racks: [Rack], port: Port) {
     if rules.has_port(racks, twin) and twin != port { id_in_capitals(twin) != id_in_capitals(port) }
   } by {
     ids_match_by_panel_and_number(twin, port)
-    prove every rack in racks {
-      if rules.is_rack_of(rack, twin) and rack.panels.get(twin.panel) is some(size) {
-        panels.covers(Panel { site: twin.site, rack: twin.rack, name: twin.panel, size })
-      }
-    }
   }
 }
