@@ -78,6 +78,11 @@ pub fn load_racks(campus: Path, site: Str) -> Loaded fails LoadError {
 
     prove every name in wanted { has_whole_site(campus, racks, name) }
     wanted = next.keys().filter(name => unread.has(name)).sorted()
+
+    // Stating this makes the proof of the last invariant much quicker.
+    prove every name in next {
+      if unread.has(name) { wanted.has(name) }
+    }
   }
 
   spec cables = rules.cables_in(racks)

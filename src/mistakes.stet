@@ -66,11 +66,11 @@ fn bad_references(circuit: Circuit, inventory: Inventory) -> List<Problem> {
       rules.reports_missing_racks(inventory.racks, each, problems)
     }
 
-    (at_from, at_to) = (inventory.missing(cable.from), inventory.missing(cable.to))
+    at_from = inventory.missing(cable.from)
     if at_from is some(missing) { problems.push(report(missing, cable.from, cable.line)) }
 
     // Both ends of a line can name the same missing thing, which is then reported once.
-    if at_to is some(missing) and at_to != at_from {
+    if inventory.missing(cable.to) is some(missing) and missing != at_from {
       problems.push(report(missing, cable.to, cable.line))
     }
   }
